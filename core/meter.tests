@@ -1,0 +1,51 @@
+fn Meter.totals(self) -> List<Int> { @readings.map(reading => Int(reading.total)) }
+
+test "hours carry on across replaced meters, new or used" {
+  var meter = Meter.new(0, 5000)
+  expect meter.record(10, 5200) == 5200
+  meter.replace(20, 5300, 0)
+  expect meter.record(30, 70) == 5370
+  meter.replace(40, 100, 90_000)
+  expect meter.record(50, 90_010) == 5410
+}
+
+test "a late reading is counted on the meter that was fitted on its day" {
+  var meter = Meter.new(0, 5000)
+  meter.replace(20, 5300, 0)
+  _ = meter.record(30, 70)
+  expect meter.record(10, 5100) == 5100
+  expect meter.record(25, 30) == 5330
+  expect meter.totals() == [5000, 5100, 5300, 5330, 5370]
+}
+
+test "readings of one day can come in any order, on either side of a replacement" {
+  var meter = Meter.new(0, 5000)
+  meter.replace(20, 5300, 0)
+  expect meter.record(20, 40) == 5340
+  expect meter.record(20, 10) == 5310
+  expect meter.record(20, 5290) == 5290
+  expect meter.totals() == [5000, 5290, 5300, 5310, 5340]
+}
+
+test "a reading that can't be true is refused" {
+  var meter = Meter.new(0, 5000)
+  _ = meter.record(10, 5600)
+  expect meter.record(-1, 5000) fails :before_start
+  expect meter.record(0, 4999) fails :meter_went_back
+  expect meter.record(11, 5599) fails :meter_went_back
+  expect meter.record(5, 5601) fails :meter_went_back
+  expect meter.record(11, 6081) fails :meter_too_fast
+  expect meter.record(9, 5119) fails :meter_too_fast
+  expect meter.totals() == [5000, 5600]
+  expect meter.record(11, 6080) == 6080
+}
+
+test "a replacement that can't be true is refused" {
+  var meter = Meter.new(0, 5000)
+  _ = meter.record(10, 5600)
+  expect meter.replace(-1, 5000, 0) fails :before_start
+  expect meter.replace(9, 5600, 0) fails :late_replacement
+  expect meter.replace(10, 5599, 0) fails :meter_went_back
+  expect meter.replace(10, 5841, 0) fails :meter_too_fast
+  expect meter.totals() == [5000, 5600]
+}
