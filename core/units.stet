@@ -10,3 +10,6 @@ pub type Day = time.DayNumber
 pub type Tenths = Int where 0 <= it <= 1_000_000_000
 
 pub const tenths_per_day = 240
+
+// A length of time in days, up to the length of the calendar.
+pub type Days = Int where 0 <= it <= 3_652_424

@@ -1,0 +1,60 @@
+// Works out from a meter's readings when its accumulated hours reach a target.
+
+import ./meter { Meter, Reading }
+import ./units { Day, Days }
+
+// `is_projected` says that no reading has shown the target yet.
+pub data Crossing { day: Day, is_projected: Bool }
+
+// Returns the day on which the hours reached `target`, or will at the rate of recent use, going by
+// the readings up to `today`. Returns none if that rate is unknown, or would never get there.
+pub fn crossing(meter: Meter, target: Int, today: Day, recent_days: Days) -> Crossing? {
+  require target <= 2_000_000_000, recent_days > 0
+
+  claim (result is some(found) and not found.is_projected)
+    == meter.readings.any(reading => reading.day <= today and reading.total >= target)
+
+  // The day never contradicts a reading.
+  claim if result is some(found) {
+    every reading in meter.readings {
+      if reading.day <= today {
+        if reading.total >= target { found.day <= reading.day } else { reading.day <= found.day }
+      }
+    }
+  }
+
+  readings = meter.readings
+  known = readings.partition_point(reading => reading.day <= today)
+  if known == 0 { return none }
+
+  below = readings.partition_point(reading => reading.total < target)
+  if below == 0 {
+    return Crossing { day: readings[0].day, is_projected: false }
+  }
+
+  if below < known {
+    day = day_at_rate(readings[below - 1], readings[below], target)
+    return Crossing { day, is_projected: false }
+  }
+
+  // The rate is measured from the newest reading that's `recent_days` older than the latest, or
+  // from the first if none is that old.
+  latest = readings[known - 1]
+  old_enough = readings.partition_point(reading => reading.day <= latest.day - recent_days)
+  from = readings[max(old_enough - 1, 0)]
+  if from.day == latest.day or from.total == latest.total { return none }
+  Crossing { day: try Day.of(day_at_rate(from, latest, target)), is_projected: true }
+}
+
+// Returns the first day on which steady use, at the rate between two readings, reaches `target`.
+fn day_at_rate(from: Reading, to: Reading, target: Int) -> Int {
+  require from.day <= to.day, from.total < to.total, from.total < target <= 2_000_000_000
+
+  spec gain = to.total - from.total
+  spec needed = (target - from.total) * (to.day - from.day)
+
+  claim (result - 1 - from.day) * gain < needed <= (result - from.day) * gain
+  claim if target <= to.total { from.day <= result <= to.day } else { result >= to.day }
+
+  from.day + ((target - from.total) * (to.day - from.day)).ceil_div(to.total - from.total)
+}
