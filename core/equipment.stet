@@ -1,0 +1,118 @@
+// One piece of equipment, with its services and the times that each was reset.
+
+import ./meter { Meter }
+import ./problem { Problem }
+import ./units { Day, Days, Tenths }
+
+// How often a service is needed, and how far from its due day it may be done.
+pub data Terms { days: Days?, tenths: Tenths?, early_days: Days, grace_days: Days }
+
+// A point that a service's limits count from. `total` is the accumulated hours, if they were read.
+pub data Reset { day: Day, total: Tenths? }
+
+// `includes` has every smaller service that this one resets, at any depth. `resets` has one for
+// each completed job that reset it, in no order.
+pub data Service { terms: Terms, includes: Set<Text>, resets: List<Reset> }
+
+pub type Equipment {
+  pub readonly branch: Text,
+  pub readonly start: Reset,
+  pub readonly meter: Meter?,
+  pub readonly services: Map<Text, Service>,
+}
+
+// `shown` is what the meter shows on the day `since`, or none if there's no meter.
+pub fn Equipment.new(branch: Str, since: Day, shown: Tenths?) -> Equipment {
+  meter = shown.map(tenths => Meter.new(since, tenths))
+  Equipment { branch, start: Reset { day: since, total: shown }, meter, services: Map() }
+}
+
+// A service can include only those that were added before it, so none can include itself.
+pub fn Equipment.add_service(edit self, name: Str, terms: Terms, included: [Text]) fails Problem {
+  claim if fails { identical(self, old self) }
+
+  // It includes those that it names, all that they include, and nothing else.
+  claim if succeeds {
+    every other: Text {
+      @services[name].includes.has(other)
+        == included.any(minor => minor == other or (old @services)[minor].includes.has(other))
+    }
+  }
+
+  if @services.has(name) { fail :duplicate_service }
+  if terms.days is none and terms.tenths is none { fail :no_limit }
+  if terms.tenths is not none and @meter is none { fail :no_meter }
+
+  var includes = Set<Text>()
+  for minor in included {
+    service = @services.get(minor) else fail :unknown_service
+    includes.add(minor)
+    includes.add_all(service.includes)
+  }
+
+  @services[name] = Service { terms, includes, resets: [] }
+}
+
+pub fn Equipment.record_reading(edit self, day: Day, shown: Tenths) -> Tenths fails Problem {
+  claim if fails { identical(self, old self) }
+  claim identical(@services, old @services)
+
+  edit meter = @meter else fail :no_meter
+  meter.record(day, shown)
+}
+
+pub fn Equipment.replace_meter(edit self, day: Day, last_shown: Tenths, first_shown: Tenths)
+    fails Problem {
+  claim if fails { identical(self, old self) }
+  claim identical(@services, old @services)
+
+  edit meter = @meter else fail :no_meter
+  meter.replace(day, last_shown, first_shown)
+}
+
+// Records a finished job. `shown` is the meter's reading at the time.
+pub fn Equipment.complete(edit self, name: Str, day: Day, shown: Tenths?) fails Problem {
+  claim if fails { identical(self, old self) }
+
+  // The service and all that it includes now count from this day, and no other is touched.
+  claim if succeeds {
+    every other, service in old @services {
+      if other == name or (old @services)[name].includes.has(other) {
+        @last_reset(@services[other], day).day == day
+      } else {
+        identical(@services[other], service)
+      }
+    }
+  }
+
+  var names = copy (@services.get(name) else fail :unknown_service).includes
+  names.add(name)
+  if day < @start.day { fail :before_start }
+
+  // Guessing the hours from an older reading could leave the service overdue on the day it's done.
+  counts_hours =
+    @services.any((other, service) => names.has(other) and service.terms.tenths is not none)
+  if counts_hours and shown is none { fail :reading_needed }
+
+  total: Tenths? = if shown is some(tenths) { @record_reading(day, tenths) } else { none }
+  for other, edit service in @services {
+    if names.has(other) { service.resets.push(Reset { day, total }) }
+  }
+}
+
+// Returns the point that `service` counts from. A job that's dated after `today` doesn't count yet,
+// so a mistyped year can't hide a service.
+pub fn Equipment.last_reset(self, service: Service, today: Day) -> Reset {
+  claim result == @start or (service.resets.has(result) and result.day <= today)
+  claim every reset in service.resets { reset.day > today or not is_later(reset, result) }
+
+  var last = @start
+  for reset in service.resets {
+    if reset.day <= today and is_later(reset, last) { last = reset }
+  }
+
+  last
+}
+
+// Two jobs on one day are told apart by their hours.
+fn is_later(a: Reset, b: Reset) -> Bool { (a.day, a.total else 0) > (b.day, b.total else 0) }
