@@ -2,10 +2,10 @@
 
 import ./meter { Meter }
 import ./problem { Problem }
-import ./units { Day, Days, Tenths }
+import ./units { Day, Days, Period, RunningPeriod, Tenths }
 
 // How often a service is needed, and how far from its due day it may be done.
-pub data Terms { days: Days?, tenths: Tenths?, early_days: Days, grace_days: Days }
+pub data Terms { days: Period?, tenths: RunningPeriod?, early_days: Days, grace_days: Days }
 
 // A point that a service's limits count from. `total` is the accumulated hours, if they were read.
 pub data Reset { day: Day, total: Tenths? }
@@ -19,6 +19,17 @@ pub type Equipment {
   pub readonly start: Reset,
   pub readonly meter: Meter?,
   pub readonly services: Map<Text, Service>,
+}
+  // Running hours always count from a reading that the meter has.
+  claim if @meter is some(meter) { was_read(meter, @start) }
+  claim every _, service in @services {
+    if service.terms.tenths is not none {
+      @meter is some(meter) and every reset in service.resets { was_read(meter, reset) }
+    }
+  }
+
+pub spec fn was_read(meter: Meter, reset: Reset) -> Bool {
+  any reading in meter.readings { reading.day == reset.day and reading.total == reset.total }
 }
 
 // `shown` is what the meter shows on the day `since`, or none if there's no meter.

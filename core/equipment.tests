@@ -1,4 +1,4 @@
-fn every_days(days: Days) -> Terms { Terms { days, tenths: none, early_days: 0, grace_days: 0 } }
+fn every_days(days: Period) -> Terms { Terms { days, tenths: none, early_days: 0, grace_days: 0 } }
 
 // The overhaul includes the annual service, which includes the oil change.
 fn generator() -> Equipment {

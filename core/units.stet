@@ -13,3 +13,7 @@ pub const tenths_per_day = 240
 
 // A length of time in days, up to the length of the calendar.
 pub type Days = Int where 0 <= it <= 3_652_424
+
+// Lengths of time that can't be zero, such as a service's interval.
+pub type Period = Days where it > 0
+pub type RunningPeriod = Tenths where it > 0

@@ -1,15 +1,15 @@
 // Works out from a meter's readings when its accumulated hours reach a target.
 
 import ./meter { Meter, Reading }
-import ./units { Day, Days }
+import ./units { Day, Period }
 
 // `is_projected` says that no reading has shown the target yet.
 pub data Crossing { day: Day, is_projected: Bool }
 
 // Returns the day on which the hours reached `target`, or will at the rate of recent use, going by
 // the readings up to `today`. Returns none if that rate is unknown, or would never get there.
-pub fn crossing(meter: Meter, target: Int, today: Day, recent_days: Days) -> Crossing? {
-  require target <= 2_000_000_000, recent_days > 0
+pub fn crossing(meter: Meter, target: Int, today: Day, recent_days: Period) -> Crossing? {
+  require target <= 2_000_000_000
 
   claim (result is some(found) and not found.is_projected)
     == meter.readings.any(reading => reading.day <= today and reading.total >= target)

@@ -1,0 +1,81 @@
+// Decides when a service falls due, and on which days it may be done.
+
+import ./equipment { Equipment, Service }
+import ./units { Day, Period }
+import ./usage
+
+// The limit that comes first. `hours` has been seen on the meter, and `projected_hours` hasn't yet.
+pub type Cause = days | hours | projected_hours
+
+// The service falls due on `day`, and its allowed window runs from `earliest` to `latest`.
+pub data Due { day: Int, cause: Cause, earliest: Int, latest: Int } where earliest <= day <= latest
+
+// Returns none for a service that has only an hours limit, while there's no use to project from.
+pub fn next_due(unit: Equipment, name: Str, today: Day, recent_days: Period) -> Due? {
+  require unit.services.has(name)
+
+  spec terms = unit.services[name].terms
+  spec last = unit.last_reset(unit.services[name], today)
+  spec by_days = terms.days.map(days => last.day + days)
+  spec by_hours = hours_crossing(unit, name, today, recent_days).map(crossing => crossing.day)
+
+  // It's due at whichever limit comes first.
+  claim (result is none) == (by_days is none and by_hours is none)
+  claim if result is some(due) {
+    (if due.cause is :days { due.day == by_days } else { due.day == by_hours })
+      and due.day <= (by_days else due.day)
+      and due.day <= (by_hours else due.day)
+  }
+
+  claim if result is some(due) {
+    due.earliest == due.day - terms.early_days and due.latest == due.day + terms.grace_days
+  }
+
+  // Once a reading shows that the hours are used up, it's due no later than that reading. And the
+  // hours never make it due before a reading that shows some left.
+  claim if unit.meter is some(meter) and terms.tenths is some(limit) and last.total is some(total) {
+    every reading in meter.readings {
+      if reading.day <= today {
+        if reading.total - total >= limit {
+          result is some(due) and due.day <= reading.day
+        } else {
+          if result is some(due) { due.cause is :days or reading.day <= due.day }
+        }
+      }
+    }
+  }
+
+  // A service is never due before the day on which it was last done.
+  claim if result is some(due) and last.day <= today { due.day >= last.day }
+
+  service = unit.services[name]
+  crossing = hours_crossing(unit, name, today, recent_days)
+  if service.terms.days is some(days) {
+    day = unit.last_reset(service, today).day + days
+    if crossing is none or crossing is some(found) and day <= found.day {
+      return due_on(day, :days, service)
+    }
+  }
+
+  found = try crossing
+  due_on(found.day, if found.is_projected { :projected_hours } else { :hours }, service)
+}
+
+fn hours_crossing(unit: Equipment, name: Str, today: Day, recent_days: Period) -> usage.Crossing? {
+  require unit.services.has(name)
+
+  service = unit.services[name]
+  limit = try service.terms.tenths
+  meter = unit.meter else panic("only metered equipment has an hours limit")
+  total = unit.last_reset(service, today).total else panic("an hours limit is reset with a reading")
+  usage.crossing(meter, total + limit, today, recent_days)
+}
+
+fn due_on(day: Int, cause: Cause, service: Service) -> Due {
+  Due {
+    day,
+    cause,
+    earliest: day - service.terms.early_days,
+    latest: day + service.terms.grace_days,
+  }
+}
