@@ -1,0 +1,132 @@
+// Gathers one branch's jobs into as few visits as their windows allow.
+
+import ./due { Due }
+import ./units { Day }
+
+// The next time that a service is needed. `includes` names the smaller services that it resets.
+// `counts_from` is the day of its last reset, or the start of the equipment's records.
+pub data Job {
+  branch: Text,
+  equipment: Text,
+  service: Text,
+  includes: List<Text>,
+  counts_from: Day,
+  due: Due,
+}
+
+// A trip to a branch, proposed for `day`. Any day from `earliest` to `latest` would also do.
+// `covered` has the services that need no work of their own, because one of `jobs` includes them.
+pub data Visit {
+  branch: Text,
+  day: Int,
+  earliest: Int,
+  latest: Int,
+  jobs: List<Job>,
+  covered: List<Job>,
+}
+
+// The rules for a visit, which hold on every day that it offers.
+pub spec fn keeps_windows(visit: Visit, today: Int) -> Bool {
+  today <= visit.earliest <= visit.day <= visit.latest
+    and visit.jobs.size > 0
+    and (every job in visit.jobs {
+      job.branch == visit.branch
+        and job.due.earliest <= visit.earliest
+        and visit.latest <= job.due.latest
+    })
+    and (every minor in visit.covered {
+      minor.branch == visit.branch
+        and visit.latest <= minor.due.latest
+        and any major in visit.jobs {
+          major.equipment == minor.equipment and major.includes.has(minor.service)
+        }
+    })
+}
+
+pub spec fn times_in(visits: [Visit], job: Job) -> Int {
+  visits.sum(visit => visit.jobs.count_of(job) + visit.covered.count_of(job))
+}
+
+// Returns the visits in order of their days.
+pub fn gather(branch: Str, jobs: [Job], today: Day) -> List<Visit> {
+  proved require every job in jobs { job.branch == branch and job.due.latest >= today }
+
+  claim every visit in result { keeps_windows(visit, today) }
+  claim every job: Job { times_in(result, job) == jobs.count_of(job) }
+
+  // A major service includes more than any of its minor ones, so this puts it ahead of them.
+  var waiting = jobs.sorted_by(job => -job.includes.size), visits = List<Visit>()
+  while not waiting.is_empty() {
+    invariant every job in waiting { job.branch == branch and job.due.latest >= today }
+    invariant every visit in visits { keeps_windows(visit, today) }
+    invariant every job: Job {
+      times_in(visits, job) + waiting.count_of(job) == jobs.count_of(job)
+    }
+
+    decreases waiting.size
+
+    visits.push(take_visit(branch, edit waiting, today))
+  }
+
+  visits
+}
+
+// Some visit has to come by the day that the first window closes. Making it that late lets it take
+// every job that an earlier one could, which is why no plan has fewer visits.
+fn take_visit(branch: Str, edit waiting: List<Job>, today: Day) -> Visit {
+  proved require waiting.size > 0
+  proved require every job in waiting { job.branch == branch and job.due.latest >= today }
+
+  claim keeps_windows(result, today)
+  claim waiting.size < old waiting.size
+  claim every job in waiting { job.branch == branch and job.due.latest >= today }
+  claim every job: Job {
+    result.jobs.count_of(job) + result.covered.count_of(job) + waiting.count_of(job)
+      == (old waiting).count_of(job)
+  }
+
+  latest = waiting.map(job => job.due.latest).min() else panic("a job is waiting")
+  var earliest: Int = today, first_due = latest
+  var jobs = List<Job>(), covered = List<Job>(), left = List<Job>()
+  for at, job in waiting {
+    invariant today <= earliest <= latest and first_due <= latest
+    invariant jobs.size + covered.size + left.size == at
+    invariant jobs.size > 0 or every seen in waiting[..at] { seen.due.earliest > latest }
+    invariant every each in jobs {
+      each.branch == branch and each.due.earliest <= earliest and latest <= each.due.latest
+    }
+
+    invariant every minor in covered {
+      minor.branch == branch
+        and latest <= minor.due.latest
+        and jobs.any(major => covers(major, minor))
+    }
+
+    invariant every each in left { each.branch == branch and each.due.latest >= today }
+    invariant every each: Job {
+      jobs.count_of(each) + covered.count_of(each) + left.count_of(each)
+        == waiting[..at].count_of(each)
+    }
+
+    if jobs.any(major => covers(major, job)) {
+      covered.push(job)
+    } else if job.due.earliest <= latest {
+      earliest = max(earliest, job.due.earliest)
+      jobs.push(job)
+    } else {
+      left.push(job)
+      continue
+    }
+
+    first_due = min(first_due, job.due.day)
+  }
+
+  waiting = left
+
+  // It aims for the first due day, so that grace is only used when that saves a trip.
+  Visit { branch, day: max(first_due, earliest), earliest, latest, jobs, covered }
+}
+
+fn covers(major: Job, minor: Job) -> Bool {
+  major.equipment == minor.equipment and major.includes.has(minor.service)
+}
