@@ -1,1 +1,130 @@
 // A register of equipment services that fall due by date or by running hours.
+//
+// Days are counted from 1970-01-01, and running time is in tenths of an hour. The exports take
+// plain Ints and check them here, because an argument that broke a type's range would stop the
+// call, and a call that stops costs the caller its register.
+
+must not panic
+
+import ./core/equipment { Equipment, Terms }
+import ./core/plan { Plan, make_plan }
+import ./core/problem { Problem }
+import ./core/units { Day, Days, Period, RunningPeriod, Tenths }
+import ./core/visits { keeps_windows }
+
+// A service is due every `days`, or every `tenths` of running time, whichever comes first. It may
+// be done up to `early_days` before that, or `grace_days` after. `includes` names the smaller
+// services of the same equipment that it resets.
+pub data NewService {
+  name: Text,
+  days: Int?,
+  tenths: Int?,
+  early_days: Int,
+  grace_days: Int,
+  includes: List<Text>,
+}
+
+pub type Register { fleet: Map<Text, Equipment> }
+
+export fn Register.new() -> Register { Register { fleet: Map() } }
+
+// Adds a machine whose services all count from the day `since`. `shown` is what its hour meter
+// showed then, or none if it has no meter.
+export fn Register.add_equipment(edit self, id: Str, branch: Str, since: Int, shown: Int?)
+    fails Problem {
+  claim if fails { identical(self, old self) }
+
+  if id.is_blank() or branch.is_blank() { fail :blank_name }
+  if @fleet.has(id) { fail :duplicate_equipment }
+  @fleet[id] = Equipment.new(branch, checked_day(since), checked_reading(shown))
+}
+
+// Forgets a machine, with its services and its history.
+export fn Register.remove_equipment(edit self, id: Str) fails Problem {
+  claim if fails { identical(self, old self) }
+
+  if @fleet.swap_remove(id) is none { fail :unknown_equipment }
+}
+
+// Adds a service to a machine. Those that it includes have to be added first.
+export fn Register.add_service(edit self, id: Str, service: NewService) fails Problem {
+  claim if fails { identical(self, old self) }
+
+  edit unit = @fleet.get(id) else fail :unknown_equipment
+  if service.name.is_blank() { fail :blank_name }
+  unit.add_service(service.name, checked_terms(service), service.includes)
+}
+
+// Records what a machine's meter showed on a day. Readings may come in any order.
+export fn Register.record_reading(edit self, id: Str, day: Int, shown: Int) fails Problem {
+  claim if fails { identical(self, old self) }
+
+  edit unit = @fleet.get(id) else fail :unknown_equipment
+  _ = unit.record_reading(checked_day(day), checked_tenths(shown))
+}
+
+// Records that a meter was taken out showing `last_shown`, for one that shows `first_shown`.
+export fn Register.replace_meter(edit self, id: Str, day: Int, last_shown: Int, first_shown: Int)
+    fails Problem {
+  claim if fails { identical(self, old self) }
+
+  // The old meter's hours are kept, up to its last reading, and no service is reset.
+  claim if succeeds {
+    (old @fleet)[id].meter is some(before)
+      and @fleet[id].meter is some(after)
+      and after.latest().total == before.latest().total + last_shown - before.latest().shown
+      and after.latest().total >= before.latest().total
+      and after.latest().shown == first_shown
+      and identical(@fleet[id].services, (old @fleet)[id].services)
+  }
+
+  edit unit = @fleet.get(id) else fail :unknown_equipment
+  unit.replace_meter(checked_day(day), checked_tenths(last_shown), checked_tenths(first_shown))
+}
+
+// Records a finished job, which resets the service and all that it includes. `shown` is the meter's
+// reading at the time, and is needed if any of those has a limit in running hours.
+export fn Register.complete(edit self, id: Str, service: Str, day: Int, shown: Int?) fails Problem {
+  claim if fails { identical(self, old self) }
+  claim every other: Text {
+    other == id or identical(@fleet.get(other), (old @fleet).get(other))
+  }
+
+  edit unit = @fleet.get(id) else fail :unknown_equipment
+  unit.complete(service, checked_day(day), checked_reading(shown))
+}
+
+// Returns a machine's running time over all of its meters, as of its latest reading.
+export fn Register.running_time(self, id: Str) -> Int fails Problem {
+  unit = @fleet.get(id) else fail :unknown_equipment
+  meter = unit.meter else fail :no_meter
+  meter.latest().total
+}
+
+// Returns the overdue work and the proposed visits, going by the records up to `today`. Running
+// hours are projected from the use in the `recent_days` before each meter's latest reading.
+export fn Register.plan(self, today: Int, recent_days: Int) -> Plan fails Problem {
+  claim fails == (Day.of(today) is none or Period.of(recent_days) is none)
+  claim if succeeds {
+    every visit in result.visits { keeps_windows(visit, today) }
+  }
+
+  make_plan(@fleet, checked_day(today), Period.of(recent_days) else fail :out_of_range)
+}
+
+export fn describe(problem: Problem) -> Str { problem.message }
+
+fn checked_day(day: Int) -> Day fails Problem { Day.of(day) else fail :out_of_range }
+
+fn checked_tenths(tenths: Int) -> Tenths fails Problem { Tenths.of(tenths) else fail :out_of_range }
+
+fn checked_reading(shown: Int?) -> Tenths? fails Problem { checked_tenths(try shown) }
+
+fn checked_terms(service: NewService) -> Terms fails Problem {
+  Terms {
+    days: service.days.map(days => Period.of(days) else fail Problem.out_of_range),
+    tenths: service.tenths.map(tenths => RunningPeriod.of(tenths) else fail Problem.out_of_range),
+    early_days: Days.of(service.early_days) else fail :out_of_range,
+    grace_days: Days.of(service.grace_days) else fail :out_of_range,
+  }
+}

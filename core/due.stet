@@ -1,7 +1,7 @@
 // Decides when a service falls due, and on which days it may be done.
 
 import ./equipment { Equipment, Service }
-import ./units { Day, Period }
+import ./units { Day, DueDay, Period }
 import ./usage
 
 // The limit that comes first. `hours` has been seen on the meter, and `projected_hours` hasn't yet.
@@ -71,7 +71,7 @@ fn hours_crossing(unit: Equipment, name: Str, today: Day, recent_days: Period) -
   usage.crossing(meter, total + limit, today, recent_days)
 }
 
-fn due_on(day: Int, cause: Cause, service: Service) -> Due {
+fn due_on(day: DueDay, cause: Cause, service: Service) -> Due {
   Due {
     day,
     cause,

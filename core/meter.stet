@@ -1,7 +1,7 @@
 // Turns the readings of an hour meter, and of those that replace it, into accumulated hours.
 
 import ./problem { Problem }
-import ./units { Day, Tenths, tenths_per_day }
+import ./units { Day, Days, Tenths, tenths_per_day }
 
 // On `day` the meter showed `shown`, and the equipment had run for `total` on all of its meters.
 // A replacement is a reading whose `shown` is where the new meter starts.
@@ -91,6 +91,7 @@ fn total_after(earlier: Reading, shown: Tenths) -> Int { earlier.total + shown -
 // Says why a reading can't go just before position `at`, or returns none if it can.
 fn Meter.problem_at(self, at: Size, day: Day, shown: Tenths) -> Problem? {
   require 1 <= at <= @readings.size
+  require @readings[at - 1].day <= day, at == @readings.size or day <= @readings[at].day
 
   before = @readings[at - 1]
   total = Tenths.of(total_after(before, shown))
@@ -102,7 +103,7 @@ fn Meter.problem_at(self, at: Size, day: Day, shown: Tenths) -> Problem? {
 
 // A mistyped reading that got in would make services fall due early, and every true reading after
 // it look too low. The extra day is for readings taken early on one day and late on the other.
-fn problem_with(gain: Int, days_apart: Int) -> Problem? {
+fn problem_with(gain: Int, days_apart: Days) -> Problem? {
   if gain < 0 { return :meter_went_back }
   if gain > (days_apart + 1) * tenths_per_day { :meter_too_fast } else { none }
 }

@@ -14,6 +14,9 @@ pub const tenths_per_day = 240
 // A length of time in days, up to the length of the calendar.
 pub type Days = Int where 0 <= it <= 3_652_424
 
+// A day plus an interval, which may lie beyond the calendar's last year.
+pub type DueDay = Int where -719_528 <= it <= 2_932_896 + 3_652_424
+
 // Lengths of time that can't be zero, such as a service's interval.
 pub type Period = Days where it > 0
 pub type RunningPeriod = Tenths where it > 0

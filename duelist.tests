@@ -1,0 +1,64 @@
+fn oil() -> NewService {
+  NewService { name: "oil", days: 180, tenths: 2500, early_days: 14, grace_days: 0, includes: [] }
+}
+
+fn with_generator() -> Register {
+  var register = Register.new()
+  register.add_equipment("gen", "Leeds", 0, 0)
+  register.add_service("gen", oil())
+  register
+}
+
+test "a generator goes from readings to a visit, to overdue, to done" {
+  var register = with_generator()
+  register.record_reading("gen", 10, 500)
+  register.replace_meter("gen", 20, 1000, 0)
+  register.record_reading("gen", 30, 500)
+  expect register.running_time("gen") == 1500
+  expect register.plan(30, 30).visits.map(visit => visit.day) == [50]
+  expect register.plan(51, 30).overdue.map(job => job.due.cause) == [:projected_hours]
+
+  register.complete("gen", "oil", 51, 1550)
+  expect register.plan(51, 30).visits.map(visit => visit.day) == [101]
+}
+
+test "equipment that's removed leaves the plan, and its id is free again" {
+  var register = with_generator()
+  expect register.add_equipment("gen", "York", 0, none) fails :duplicate_equipment
+  register.remove_equipment("gen")
+  expect register.plan(0, 30).visits.is_empty()
+  register.add_equipment("gen", "York", 0, none)
+  expect register.running_time("gen") fails :no_meter
+}
+
+test "unknown equipment and blank names are refused" {
+  var register = with_generator()
+  expect register.remove_equipment("x") fails :unknown_equipment
+  expect register.add_service("x", oil()) fails :unknown_equipment
+  expect register.record_reading("x", 1, 1) fails :unknown_equipment
+  expect register.replace_meter("x", 1, 1, 0) fails :unknown_equipment
+  expect register.complete("x", "oil", 1, 1) fails :unknown_equipment
+  expect register.running_time("x") fails :unknown_equipment
+  expect register.add_equipment("", "York", 0, none) fails :blank_name
+  expect register.add_equipment("x", " ", 0, none) fails :blank_name
+  expect register.add_service("gen", NewService { ..oil(), name: "" }) fails :blank_name
+}
+
+test "numbers out of range are refused" {
+  var register = with_generator()
+  day = each(Int.min_value(), -719_529, 2_932_897)
+  amount = each(-1, Int.max_value())
+  expect register.add_equipment("x", "York", day, none) fails :out_of_range
+  expect register.add_equipment("x", "York", 0, amount) fails :out_of_range
+  expect register.record_reading("gen", day, 0) fails :out_of_range
+  expect register.replace_meter("gen", 1, 0, amount) fails :out_of_range
+  expect register.complete("gen", "oil", 1, amount) fails :out_of_range
+  expect register.plan(day, 30) fails :out_of_range
+  expect register.plan(0, 0) fails :out_of_range
+
+  belt = NewService { ..oil(), name: "belt" }
+  expect register.add_service("gen", NewService { ..belt, days: 0 }) fails :out_of_range
+  expect register.add_service("gen", NewService { ..belt, tenths: 0 }) fails :out_of_range
+  expect register.add_service("gen", NewService { ..belt, early_days: amount }) fails :out_of_range
+  expect register.add_service("gen", NewService { ..belt, grace_days: amount }) fails :out_of_range
+}
