@@ -1,0 +1,3 @@
+module duelist
+
+go 1.24

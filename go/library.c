@@ -1,0 +1,2 @@
+#include "lib/duelist_rt.c"
+#include "lib/duelist_try.c"

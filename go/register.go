@@ -1,0 +1,224 @@
+// Package duelist keeps a register of equipment services that fall due by date or running hours.
+// It only carries values to and from the Stet library, which makes every decision.
+package duelist
+
+// #cgo LDFLAGS: ${SRCDIR}/lib/libduelist.a
+// #include "bridge.h"
+import "C"
+
+import (
+	_ "embed"
+	"fmt"
+	"runtime"
+	"sync"
+	"unicode/utf8"
+	"unsafe"
+)
+
+// Go's cache doesn't look at an archive in LDFLAGS. This makes it notice each new build.
+//
+//go:embed lib/libduelist.a
+var _ string
+
+// Register holds equipment, services and their history in memory. Several goroutines may use one,
+// and their calls take turns.
+type Register struct {
+	mutex sync.Mutex
+	state *C.state // This is nil once the register is closed.
+}
+
+// Service says how often some work is needed. It needs Days, Running or both.
+type Service struct {
+	Name      string
+	Days      int      // The limit in days, or 0 for none.
+	Running   Tenths   // The limit in running time, or 0 for none.
+	EarlyDays int      // How long before its due day it may be done.
+	GraceDays int      // How long after its due day it may be done.
+	Includes  []string // The smaller services that it resets, which have to be added first.
+}
+
+// New returns an empty register. Call Close to free its memory.
+func New() (*Register, error) {
+	r := &Register{state: (*C.state)(C.calloc(1, C.sizeof_state))}
+	err := r.call(nil, func(s *C.state) C.duelist_TryStatus {
+		return C.duelist_try_Register_new(&s.heap, &s.value)
+	})
+	if err != nil {
+		return nil, err
+	}
+	return r, nil
+}
+
+// Close frees the register. Plans that it returned stay valid.
+func (r *Register) Close() {
+	r.mutex.Lock()
+	defer r.mutex.Unlock()
+	r.free()
+}
+
+// AddEquipment adds a machine that has no hour meter. Its services count from the day since.
+func (r *Register) AddEquipment(id, branch string, since Day) error {
+	return r.addEquipment(id, branch, since, C.duelist_IntOrNone{})
+}
+
+// AddMeteredEquipment adds a machine whose services count from the day since, and from what its
+// meter had shown then.
+func (r *Register) AddMeteredEquipment(id, branch string, since Day, shown Tenths) error {
+	return r.addEquipment(id, branch, since, some(int64(shown)))
+}
+
+func (r *Register) addEquipment(id, branch string, since Day, shown C.duelist_IntOrNone) error {
+	return r.edit([]string{id, branch}, func(s *C.state, result *outcome) C.duelist_TryStatus {
+		return C.duelist_try_Register_add_equipment(
+			&s.heap, &s.value, str(id), str(branch), C.int64_t(since), shown, result)
+	})
+}
+
+// RemoveEquipment forgets a machine, with its services and its history.
+func (r *Register) RemoveEquipment(id string) error {
+	return r.edit([]string{id}, func(s *C.state, result *outcome) C.duelist_TryStatus {
+		return C.duelist_try_Register_remove_equipment(&s.heap, &s.value, str(id), result)
+	})
+}
+
+// AddService adds a service to a machine.
+func (r *Register) AddService(id string, service Service) error {
+	var pinner runtime.Pinner
+	defer pinner.Unpin()
+	pinned := func(text string) C.duelist_Text {
+		lent := str(text)
+		pinner.Pin(lent.data)
+		return C.duelist_Text{data: lent.data, size: lent.size}
+	}
+
+	var includes []C.duelist_Text
+	for _, name := range service.Includes {
+		includes = append(includes, pinned(name))
+	}
+	pinner.Pin(unsafe.SliceData(includes))
+	input := C.duelist_NewService{
+		name:       pinned(service.Name),
+		days:       unlessZero(int64(service.Days)),
+		tenths:     unlessZero(int64(service.Running)),
+		early_days: C.int64_t(service.EarlyDays),
+		grace_days: C.int64_t(service.GraceDays),
+		includes:   C.duelist_TextList{data: unsafe.SliceData(includes), size: C.size_t(len(includes))},
+	}
+
+	names := append([]string{id, service.Name}, service.Includes...)
+	return r.edit(names, func(s *C.state, result *outcome) C.duelist_TryStatus {
+		return C.duelist_try_Register_add_service(&s.heap, &s.value, str(id), &input, result)
+	})
+}
+
+// RecordReading records what a machine's meter showed on a day. It may be older than other readings.
+func (r *Register) RecordReading(id string, day Day, shown Tenths) error {
+	return r.edit([]string{id}, func(s *C.state, result *outcome) C.duelist_TryStatus {
+		return C.duelist_try_Register_record_reading(
+			&s.heap, &s.value, str(id), C.int64_t(day), C.int64_t(shown), result)
+	})
+}
+
+// ReplaceMeter records that a meter was taken out showing lastShown, for one that shows firstShown.
+// Call it before giving any reading from the new meter.
+func (r *Register) ReplaceMeter(id string, day Day, lastShown, firstShown Tenths) error {
+	return r.edit([]string{id}, func(s *C.state, result *outcome) C.duelist_TryStatus {
+		return C.duelist_try_Register_replace_meter(&s.heap, &s.value,
+			str(id), C.int64_t(day), C.int64_t(lastShown), C.int64_t(firstShown), result)
+	})
+}
+
+// Complete records a finished job, which resets the service and all that it includes. If any of
+// those has a limit in running time, use CompleteWithReading.
+func (r *Register) Complete(id, service string, day Day) error {
+	return r.complete(id, service, day, C.duelist_IntOrNone{})
+}
+
+// CompleteWithReading is Complete, with what the meter showed when the job was done.
+func (r *Register) CompleteWithReading(id, service string, day Day, shown Tenths) error {
+	return r.complete(id, service, day, some(int64(shown)))
+}
+
+func (r *Register) complete(id, service string, day Day, shown C.duelist_IntOrNone) error {
+	return r.edit([]string{id, service}, func(s *C.state, result *outcome) C.duelist_TryStatus {
+		return C.duelist_try_Register_complete(
+			&s.heap, &s.value, str(id), str(service), C.int64_t(day), shown, result)
+	})
+}
+
+// RunningTime returns a machine's running time over all of its meters, as of its latest reading.
+func (r *Register) RunningTime(id string) (Tenths, error) {
+	var result C.duelist_IntOrProblem
+	err := r.call([]string{id}, func(s *C.state) C.duelist_TryStatus {
+		return C.duelist_try_Register_running_time(&s.heap, &s.value, str(id), &result)
+	})
+	if err == nil && result.kind != C.duelist_IntOrProblem_ok {
+		err = errorFor(C.int_problem(result))
+	}
+	if err != nil {
+		return 0, fmt.Errorf("equipment %q: %w", id, err)
+	}
+	return Tenths(C.int_value(result)), nil
+}
+
+type outcome = C.duelist_NothingOrProblem
+
+// edit makes a call that has no result. The first of names is the equipment's id.
+func (r *Register) edit(names []string, run func(*C.state, *outcome) C.duelist_TryStatus) error {
+	var result outcome
+	err := r.call(names, func(s *C.state) C.duelist_TryStatus { return run(s, &result) })
+	if err == nil && result.kind != C.duelist_NothingOrProblem_ok {
+		err = errorFor(C.edit_problem(result))
+	}
+	if err != nil {
+		return fmt.Errorf("equipment %q: %w", names[0], err)
+	}
+	return nil
+}
+
+// call gives run the register to itself. Every string that run passes has to be in names, since
+// invalid UTF-8 would stop the library and lose the register.
+func (r *Register) call(names []string, run func(*C.state) C.duelist_TryStatus) error {
+	for _, name := range names {
+		if !utf8.ValidString(name) {
+			return ErrNotUTF8
+		}
+	}
+
+	// Even a call that only reads the register allocates from its heap.
+	r.mutex.Lock()
+	defer r.mutex.Unlock()
+	if r.state == nil {
+		return ErrClosed
+	}
+
+	// The reason for a stop belongs to the thread.
+	runtime.LockOSThread()
+	defer runtime.UnlockOSThread()
+	if run(r.state) != C.duelist_RETURNED {
+		err := fmt.Errorf("%w: %s", ErrStopped, C.GoString(C.duelist_stopped()))
+		r.free()
+		return err
+	}
+	return nil
+}
+
+func (r *Register) free() {
+	if r.state != nil {
+		C.duelist_free_heap(&r.state.heap)
+		C.free(unsafe.Pointer(r.state))
+		r.state = nil
+	}
+}
+
+func str(text string) C.duelist_Str {
+	return C.duelist_Str{data: (*C.char)(unsafe.Pointer(unsafe.StringData(text))), size: C.size_t(len(text))}
+}
+
+func some(value int64) C.duelist_IntOrNone {
+	return C.duelist_IntOrNone{is_some: true, value: C.int64_t(value)}
+}
+
+func unlessZero(value int64) C.duelist_IntOrNone {
+	return C.duelist_IntOrNone{is_some: value != 0, value: C.int64_t(value)}
+}

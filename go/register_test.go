@@ -1,0 +1,95 @@
+package duelist
+
+import (
+	"errors"
+	"math"
+	"testing"
+	"time"
+)
+
+var start = Date(2027, time.January, 1)
+
+func must(t *testing.T, errs ...error) {
+	t.Helper()
+	if err := errors.Join(errs...); err != nil {
+		t.Fatal(err)
+	}
+}
+
+func emptyRegister(t *testing.T) *Register {
+	r, err := New()
+	must(t, err)
+	t.Cleanup(r.Close)
+	return r
+}
+
+func withGenerator(t *testing.T) *Register {
+	r := emptyRegister(t)
+	must(t,
+		r.AddMeteredEquipment("gen", "Leeds", start, 100*Hour),
+		r.AddService("gen", Service{Name: "oil", Days: 180, Running: 250 * Hour, EarlyDays: 14, GraceDays: 3}),
+		r.AddService("gen", Service{Name: "annual", Days: 365, EarlyDays: 30, Includes: []string{"oil"}}))
+	return r
+}
+
+func expectRunningTime(t *testing.T, r *Register, want Tenths) {
+	t.Helper()
+	if got, err := r.RunningTime("gen"); got != want || err != nil {
+		t.Errorf("got %v and %v, want %v", got, err, want)
+	}
+}
+
+func TestHoursSurviveANewMeter(t *testing.T) {
+	r := withGenerator(t)
+	must(t,
+		r.ReplaceMeter("gen", start+10, 150*Hour, 2*Hour),
+		r.RecordReading("gen", start+20, 125))
+	expectRunningTime(t, r, 1605)
+}
+
+func TestEachRefusalHasItsErrorAndKeepsTheRegister(t *testing.T) {
+	r := withGenerator(t)
+	must(t, r.RecordReading("gen", start+10, 150*Hour), r.AddEquipment("door", "Leeds", start))
+	_, noMeter := r.RunningTime("door")
+
+	for i, c := range []struct{ got, want error }{
+		{r.RecordReading("gen", math.MaxInt64, 0), ErrOutOfRange},
+		{r.AddService("gen", Service{Name: "belt", Days: -1}), ErrOutOfRange},
+		{r.AddEquipment("", "", start), ErrBlankName},
+		{r.AddService("gen", Service{}), ErrBlankName},
+		{r.RemoveEquipment("lift"), ErrUnknownEquipment},
+		{r.AddEquipment("gen", "York", start), ErrDuplicateEquipment},
+		{r.AddService("gen", Service{Name: "belt", Days: 1, Includes: []string{""}}), ErrUnknownService},
+		{r.AddService("gen", Service{Name: "oil", Days: 1}), ErrDuplicateService},
+		{r.AddService("gen", Service{Name: "belt"}), ErrNoLimit},
+		{noMeter, ErrNoMeter},
+		{r.Complete("gen", "annual", start+20), ErrReadingNeeded},
+		{r.CompleteWithReading("gen", "oil", start-1, 100*Hour), ErrBeforeStart},
+		{r.RecordReading("gen", start+11, 149*Hour), ErrMeterWentBack},
+		{r.RecordReading("gen", start+11, 1500*Hour), ErrMeterTooFast},
+		{r.ReplaceMeter("gen", start+9, 150*Hour, 0), ErrLateReplacement},
+		{r.AddEquipment("lift", "\xff", start), ErrNotUTF8},
+		{r.Complete("gen", "\xed\xa0\x80", start), ErrNotUTF8},
+		{r.AddService("gen", Service{Name: "belt", Days: 1, Includes: []string{"\xff"}}), ErrNotUTF8},
+	} {
+		if !errors.Is(c.got, c.want) {
+			t.Errorf("case %d: got %v, want %v", i, c.got, c.want)
+		}
+	}
+	expectRunningTime(t, r, 150*Hour)
+}
+
+func TestAClosedRegisterRefusesCalls(t *testing.T) {
+	r := withGenerator(t)
+	r.Close()
+	if err := r.RemoveEquipment("gen"); !errors.Is(err, ErrClosed) {
+		t.Errorf("got %v", err)
+	}
+}
+
+func TestDays(t *testing.T) {
+	lateEvening := time.Date(1969, time.December, 31, 23, 0, 0, 0, time.FixedZone("west", -8*3600))
+	if day := DayOf(lateEvening); day != -1 || day.String() != "1969-12-31" {
+		t.Errorf("got day %d, %v", day, day)
+	}
+}
