@@ -11,9 +11,12 @@
 typedef struct {
   duelist_Heap heap;
   duelist_Register value;
+  duelist_PlanOrProblem plan;  // The answer to a call of Plan, until Go has copied it.
 } state;
 
 // Go can't name the members of a union.
 static inline duelist_Problem edit_problem(duelist_NothingOrProblem result) { return result.failed; }
 static inline duelist_Problem int_problem(duelist_IntOrProblem result) { return result.failed; }
 static inline int64_t int_value(duelist_IntOrProblem result) { return result.ok; }
+static inline duelist_Problem plan_problem(state *s) { return s->plan.failed; }
+static inline duelist_Plan *plan_value(state *s) { return &s->plan.ok; }

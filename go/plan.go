@@ -1,0 +1,133 @@
+package duelist
+
+// #include "bridge.h"
+import "C"
+
+import (
+	"fmt"
+	"unsafe"
+)
+
+// Plan lists the next occurrence of every service in the register, each in exactly one place.
+type Plan struct {
+	Overdue []Job     // Jobs whose windows have closed, oldest first.
+	Visits  []Visit   // In order of day, and then of branch.
+	Undated []Undated // Services with only an hours limit, and no recent use to project from.
+}
+
+// Visit is a trip to one branch.
+type Visit struct {
+	Branch           string
+	Day              Day   // The day that's proposed.
+	Earliest, Latest Day   // Any day in this range would also do.
+	Jobs             []Job // The work to order.
+	Covered          []Job // Services that need no work of their own, since one of Jobs includes them.
+}
+
+// Job is the next time that a service is needed.
+type Job struct {
+	Branch, Equipment, Service string
+	Includes                   []string // The smaller services that it resets, at any depth.
+	CountsFrom                 Day      // Its last reset, or the start of the equipment's records.
+	Due                        Day
+	Cause                      Cause
+	Earliest, Latest           Day // Its allowed window, including both days.
+}
+
+// Undated names a service that has no due day yet.
+type Undated struct{ Branch, Equipment, Service string }
+
+// Cause is the limit that set a job's due day.
+type Cause uint8
+
+const (
+	ByDays           Cause = C.duelist_Cause_days
+	ByHours          Cause = C.duelist_Cause_hours           // A reading has shown the hours used up.
+	ByProjectedHours Cause = C.duelist_Cause_projected_hours // Recent use would use them up by then.
+)
+
+func (c Cause) String() string {
+	switch c {
+	case ByDays:
+		return "days"
+	case ByHours:
+		return "hours"
+	case ByProjectedHours:
+		return "projected hours"
+	}
+	return fmt.Sprintf("Cause(%d)", uint8(c))
+}
+
+// Plan returns the overdue work and the proposed visits, going by the records up to today. Running
+// hours are projected from the use in the recentDays before each meter's latest reading.
+func (r *Register) Plan(today Day, recentDays int) (Plan, error) {
+	var plan Plan
+	var refused error
+	err := r.call(nil, func(s *C.state) C.duelist_TryStatus {
+		status := C.duelist_try_Register_plan(
+			&s.heap, &s.value, C.int64_t(today), C.int64_t(recentDays), &s.plan)
+		if status != C.duelist_RETURNED {
+			return status
+		}
+		if s.plan.kind != C.duelist_PlanOrProblem_ok {
+			refused = errorFor(C.plan_problem(s))
+			return status
+		}
+
+		value := C.plan_value(s)
+		plan = Plan{
+			Overdue: copyList(&value.overdue.data, value.overdue.size, copyJob),
+			Visits:  copyList(&value.visits.data, value.visits.size, copyVisit),
+			Undated: copyList(&value.undated.data, value.undated.size, copyUndated),
+		}
+		return C.duelist_try_drop_Plan(&s.heap, value)
+	})
+	if err != nil {
+		return Plan{}, err
+	}
+	return plan, refused
+}
+
+func copyVisit(visit *C.duelist_Visit) Visit {
+	return Visit{
+		Branch:   copyText(&visit.branch),
+		Day:      Day(visit.day),
+		Earliest: Day(visit.earliest),
+		Latest:   Day(visit.latest),
+		Jobs:     copyList(&visit.jobs.data, visit.jobs.size, copyJob),
+		Covered:  copyList(&visit.covered.data, visit.covered.size, copyJob),
+	}
+}
+
+func copyJob(job *C.duelist_Job) Job {
+	return Job{
+		Branch:     copyText(&job.branch),
+		Equipment:  copyText(&job.equipment),
+		Service:    copyText(&job.service),
+		Includes:   copyList(&job.includes.data, job.includes.size, copyText),
+		CountsFrom: Day(job.counts_from),
+		Due:        Day(job.due.day),
+		Cause:      Cause(job.due.cause),
+		Earliest:   Day(job.due.earliest),
+		Latest:     Day(job.due.latest),
+	}
+}
+
+func copyUndated(item *C.duelist_Undated) Undated {
+	return Undated{copyText(&item.branch), copyText(&item.equipment), copyText(&item.service)}
+}
+
+func copyText(text *C.duelist_Text) string { return C.GoStringN(text.data, C.int(text.size)) }
+
+// An empty list's pointer needn't be one that Go's collector would accept, so it's left unread.
+func copyList[From, To any](data **From, size C.size_t, copyItem func(*From) To) []To {
+	if size == 0 {
+		return nil
+	}
+	items := unsafe.Slice(*data, size)
+	copies := make([]To, size)
+	for i := range items {
+		copies[i] = copyItem(&items[i])
+	}
+	return copies
+}

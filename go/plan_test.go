@@ -1,0 +1,77 @@
+package duelist
+
+import (
+	"errors"
+	"fmt"
+	"reflect"
+	"sync"
+	"testing"
+)
+
+func TestEveryPartOfAPlanArrives(t *testing.T) {
+	r := withGenerator(t)
+	must(t,
+		r.CompleteWithReading("gen", "oil", start+300, 200*Hour),
+		r.RecordReading("gen", start+330, 400*Hour),
+		r.AddMeteredEquipment("cooler", "Århus", start, 0),
+		r.AddService("cooler", Service{Name: "filter", Running: 100 * Hour, EarlyDays: 1, GraceDays: 2}),
+		r.AddService("cooler", Service{Name: "fan", Running: 900 * Hour}),
+		r.RecordReading("cooler", start+20, 200*Hour),
+		r.RecordReading("cooler", start+300, 200*Hour))
+	got, err := r.Plan(start+330, 30)
+	must(t, err)
+	r.Close()
+
+	filter := Job{"Århus", "cooler", "filter", nil, start, start + 10, ByHours, start + 9, start + 12}
+	oil := Job{"Leeds", "gen", "oil", nil, start + 300, start + 338, ByProjectedHours, start + 324, start + 341}
+	annual := Job{"Leeds", "gen", "annual", []string{"oil"}, start, start + 365, ByDays, start + 335, start + 365}
+	want := Plan{
+		Overdue: []Job{filter},
+		Visits:  []Visit{{"Leeds", start + 338, start + 335, start + 341, []Job{annual}, []Job{oil}}},
+		Undated: []Undated{{"Århus", "cooler", "fan"}},
+	}
+	if !reflect.DeepEqual(got, want) {
+		t.Errorf("got  %+v\nwant %+v", got, want)
+	}
+}
+
+func TestAnEmptyPlanAndARefusedOne(t *testing.T) {
+	r := emptyRegister(t)
+	if _, err := r.Plan(start, 0); !errors.Is(err, ErrOutOfRange) {
+		t.Errorf("got %v", err)
+	}
+	if plan, err := r.Plan(start, 30); err != nil || !reflect.DeepEqual(plan, Plan{}) {
+		t.Errorf("got %+v and %v", plan, err)
+	}
+}
+
+func TestGoroutinesShareARegister(t *testing.T) {
+	const workers, days = 8, 50
+	r := withGenerator(t)
+	var group sync.WaitGroup
+	for worker := range workers {
+		group.Add(1)
+		go func() {
+			defer group.Done()
+			id := fmt.Sprint("door ", worker)
+			err := errors.Join(r.AddEquipment(id, "York", start), r.AddService(id, Service{Name: "check", Days: 7}))
+			for day := range Day(days) {
+				_, planErr := r.Plan(start+day, 30)
+				err = errors.Join(err, planErr,
+					r.Complete(id, "check", start+day+1),
+					r.RecordReading("gen", start+day+1, Tenths(100+day)*Hour+Tenths(worker)))
+			}
+			if err != nil {
+				t.Error(err)
+			}
+		}()
+	}
+	group.Wait()
+
+	expectRunningTime(t, r, (100+days-1)*Hour+workers-1)
+	plan, err := r.Plan(start+days, 30)
+	must(t, err)
+	if first := plan.Visits[0]; first.Day != start+days+7 || len(first.Jobs) != workers {
+		t.Errorf("got %+v", first)
+	}
+}
