@@ -1,0 +1,132 @@
+// Compares the register with a plain model of one generator, which knows its true running hours.
+
+import ../duelist { NewService, Register }
+
+table Level | days: Int? | tenths: Int? | includes: Str? {
+  oil       | none       | 300          | none
+  annual    | 25         | 900          | "oil"
+  overhaul  | 60         | none         | "annual"
+}
+
+type Gap = Int where 0 <= it <= 20
+type Step = run(Gap, u8) | replace(u16) | complete(Level)
+data Point { day: Int, total: Int }
+
+const recent_days = 14
+const early_days = 5
+const grace_days = 2
+
+fn generator() -> Register {
+  var register = Register.new()
+  register.add_equipment("gen", "Leeds", 0, 0)
+  for level in Level.all {
+    var includes = List<Text>()
+    if level.includes is some(minor) { includes.push(minor) }
+    service = NewService {
+      name: level.name,
+      days: level.days,
+      tenths: level.tenths,
+      early_days,
+      grace_days,
+      includes,
+    }
+
+    register.add_service("gen", service)
+  }
+
+  register
+}
+
+// Walks forward a day at a time, at the rate between two points.
+fn walk(from: Point, to: Point, target: Int) -> Int {
+  var day = from.day
+  while (day - from.day) * (to.total - from.total) < (target - from.total) * (to.day - from.day) {
+    day += 1
+  }
+
+  day
+}
+
+fn day_of_hours(points: [Point], target: Int) -> Int? {
+  for at in 1..points.size {
+    if points[at].total >= target { return walk(points[at - 1], points[at], target) }
+  }
+
+  latest = points[points.size - 1]
+  var from = points[0]
+  for point in points {
+    if latest.day - point.day >= recent_days { from = point }
+  }
+
+  if from.day < latest.day and from.total < latest.total {
+    walk(from, latest, target)
+  } else {
+    none
+  }
+}
+
+fn day_due(level: Level, last: Point, points: [Point]) -> Int? {
+  var limits = List<Int>()
+  if level.days is some(days) { limits.push(last.day + days) }
+  if level.tenths is some(tenths) and day_of_hours(points, last.total + tenths) is some(day) {
+    limits.push(day)
+  }
+
+  limits.min()
+}
+
+test "the register agrees with the model" (steps: List<Step>) {
+  var register = generator(), now = Point { day: 0, total: 0 }, shown = 0
+  var points: List<Point> = [now], last = List.filled(3, now)
+  for step in steps {
+    match step {
+      :run(days, used) => {
+        tenths = min(Int(used), (days + 1) * 240)
+        now = Point { day: now.day + days, total: now.total + tenths }
+        shown += tenths
+        register.record_reading("gen", now.day, shown)
+        points.push(now)
+      }
+      :replace(first) => {
+        register.replace_meter("gen", now.day, shown, first)
+        shown = first
+      }
+      :complete(level) => {
+        register.complete("gen", level.name, now.day, shown)
+        for minor in 0..=Int(level) { last[minor] = now }
+      }
+    }
+
+    expect register.running_time("gen") == now.total
+    plan = register.plan(now.day, recent_days)
+    planned = plan.visits.flat_map(visit => visit.jobs + visit.covered)
+    expect plan.overdue.size + planned.size + plan.undated.size == 3
+    for level in Level.all {
+      day = day_due(level, last[Int(level)], points) else {
+        expect plan.undated.any(item => item.service == level.name)
+        continue
+      }
+
+      jobs = if day + grace_days < now.day { plan.overdue } else { planned }
+      expect jobs.any(job => job.service == level.name and job.due.day == day)
+    }
+  }
+}
+
+type DailyUse = Int where 0 <= it <= 240
+
+test "with steady use, a team that makes each day's visits is never overdue" (daily: DailyUse) {
+  var register = generator(), oil_changed_at = 0
+  for day in 1..150 {
+    register.record_reading("gen", day, day * daily)
+    plan = register.plan(day, recent_days)
+    expect plan.overdue.is_empty()
+
+    // The oil never runs past its hours for longer than its grace.
+    expect (day - 1 - grace_days) * daily - oil_changed_at < 300
+    for visit in plan.visits.filter(visit => visit.day == day) {
+      for job in visit.jobs { register.complete("gen", job.service, day, day * daily) }
+      oil_changed_at = day * daily
+    }
+  }
+}
