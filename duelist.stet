@@ -86,6 +86,16 @@ export fn Register.replace_meter(edit self, id: Str, day: Int, last_shown: Int, 
 // reading at the time, and is needed if any of those has a limit in running hours.
 export fn Register.complete(edit self, id: Str, service: Str, day: Int, shown: Int?) fails Problem {
   claim if fails { identical(self, old self) }
+  claim if succeeds {
+    every name, each in @fleet[id].services {
+      if name == service or @fleet[id].services[service].includes.has(name) {
+        @fleet[id].last_reset(each, day).day == day
+      } else {
+        identical(each, (old @fleet)[id].services[name])
+      }
+    }
+  }
+
   claim every other: Text {
     other == id or identical(@fleet.get(other), (old @fleet).get(other))
   }
@@ -108,6 +118,8 @@ export fn Register.plan(self, today: Int, recent_days: Int) -> Plan fails Proble
   claim if succeeds {
     every visit in result.visits { keeps_windows(visit, today) }
   }
+
+  claim if succeeds { result == make_plan(@fleet, today, recent_days) }
 
   make_plan(@fleet, checked_day(today), Period.of(recent_days) else fail :out_of_range)
 }

@@ -96,6 +96,17 @@ pub fn Equipment.complete(edit self, name: Str, day: Day, shown: Tenths?) fails 
     }
   }
 
+  // Their hours count from the job's own reading, unless a job on the same day had a higher one.
+  claim if succeeds and shown is some(tenths) {
+    @meter is some(meter) and any reading in meter.readings {
+      reading.day == day and reading.shown == tenths and every other, service in @services {
+        if other == name or @services[name].includes.has(other) {
+          (@last_reset(service, day).total else 0) >= reading.total
+        }
+      }
+    }
+  }
+
   var names = copy (@services.get(name) else fail :unknown_service).includes
   names.add(name)
   if day < @start.day { fail :before_start }

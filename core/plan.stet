@@ -77,6 +77,15 @@ fn list_jobs(
     }
   }
 
+  // Every job is a real service's, so it can't cover one that it wouldn't reset.
+  claim every job in result.0 {
+    fleet.get(job.equipment) is some(unit)
+      and unit.services.get(job.service) is some(service)
+      and job.branch == unit.branch
+      and job.due == next_due(unit, job.service, today, recent_days)
+      and job.includes == service.includes.keys()
+  }
+
   var jobs = List<Job>(), undated = List<Undated>()
   for id, unit in fleet {
     for name, _ in unit.services {
