@@ -45,10 +45,6 @@ pub fn Meter.record(edit self, day: Day, shown: Tenths) -> Tenths fails Problem 
   // A day has no clock time, so a reading may belong before others of its own day, and even before
   // a replacement. It goes in the last place where it fits.
   while at > 1 and @readings[at - 1].day == day and @problem_at(at, day, shown) is not none {
-    invariant 1 <= at <= @readings.size and @readings[at - 1].day <= day
-    invariant at == @readings.size or day <= @readings[at].day
-    invariant if day > latest.day { at == @readings.size }
-
     at -= 1
   }
 

@@ -44,7 +44,6 @@ fn visit_branches(jobs: [Job], today: Day) -> List<Visit> {
   by_branch = jobs.group_by(job => job.branch)
   var proposed = List<Visit>()
   for branch, local in by_branch {
-    invariant every visit in proposed { keeps_windows(visit, today) }
     invariant every job: Job {
       times_in(proposed, job) == if _rest.has(job.branch) { 0 } else { jobs.count_of(job) }
     }

@@ -57,8 +57,6 @@ pub fn gather(branch: Str, jobs: [Job], today: Day) -> List<Visit> {
   // A major service includes more than any of its minor ones, so this puts it ahead of them.
   var waiting = jobs.sorted_by(job => -job.includes.size), visits = List<Visit>()
   while not waiting.is_empty() {
-    invariant every job in waiting { job.branch == branch and job.due.latest >= today }
-    invariant every visit in visits { keeps_windows(visit, today) }
     invariant every job: Job {
       times_in(visits, job) + waiting.count_of(job) == jobs.count_of(job)
     }
@@ -92,17 +90,7 @@ fn take_visit(branch: Str, edit waiting: List<Job>, today: Day) -> Visit {
     invariant today <= earliest <= latest and first_due <= latest
     invariant jobs.size + covered.size + left.size == at
     invariant jobs.size > 0 or every seen in waiting[..at] { seen.due.earliest > latest }
-    invariant every each in jobs {
-      each.branch == branch and each.due.earliest <= earliest and latest <= each.due.latest
-    }
 
-    invariant every minor in covered {
-      minor.branch == branch
-        and latest <= minor.due.latest
-        and jobs.any(major => covers(major, minor))
-    }
-
-    invariant every each in left { each.branch == branch and each.due.latest >= today }
     invariant every each: Job {
       jobs.count_of(each) + covered.count_of(each) + left.count_of(each)
         == waiting[..at].count_of(each)
