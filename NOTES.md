@@ -17,3 +17,17 @@ SPEC.md is silent on these. Each gives the answer that the library follows today
 4. Grouping never moves a job outside its allowed window.
 5. No service drops off the list: each is overdue, in one visit to its own branch, or shown as having no date yet.
 6. A record that's refused changes nothing.
+
+## Other rules
+- A service is due on the day that its limit is reached. If both limits fall on one day, the cause is given as days.
+- Hours that ran out between two readings are dated as if use was steady between them.
+- The rate of use is measured to the latest reading, from the newest one that's at least the recent days older, or else from the first. A meter that nobody reads is taken to keep running, so work can be overdue on a projection alone.
+- There's no projection if the meter didn't move in that time, if all readings are from one day, or if the day would be past the year 9999.
+- A plan ignores readings and jobs dated after its `today`, so a mistyped year can't hide a service. `RunningTime` counts them all.
+- Until it's first done, a service counts from the day that the equipment's records start, even if it was added later. Earlier records are refused.
+- A reading is refused if the meter would have run backwards, or more than 24 hours a day, counting both the first day and the last.
+- Readings and jobs may be entered late. A replacement can't be dated before the meter's latest reading.
+- A reading on the day of a replacement is taken as the new meter's if it could be, and otherwise as the old one's.
+- A job joins the first visit that its window allows. The proposed day is the first due day of the visit's services, or the nearest day after it that suits all of its jobs.
+- An overdue service is never listed as covered, and doesn't cover any other.
+- Names are compared exactly, and can't be blank. An equipment id is unique across all branches.

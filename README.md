@@ -1,3 +1,93 @@
 # duelist
 
-A register of equipment services that fall due by date or by running hours, as a library for Go programs. SPEC.md describes it.
+A register of equipment services that fall due by date or by running hours, as a library for Go programs. Give it service intervals, meter readings and completed jobs. It returns the overdue work, and visits that group each branch's jobs within their allowed windows. It's written in Stet, and called through cgo.
+
+## Build it and try it
+You need Stet, Go 1.24 or later, and a C compiler.
+
+    stet release duelist.stet --lib c -o go/lib
+    cd go
+    go run ./cmd/duereport 2027-01-08
+    go test ./...
+
+The small caller, go/cmd/duereport, prints this:
+
+    Overdue at York: aircon-2 filter, due 2026-12-10 by hours
+    Visit Leeds on 2027-01-20 (or 2027-01-16 to 2027-01-23)
+      do     generator-1 annual, due 2027-02-10 by days
+      do     door-1 safety check, due 2027-01-26 by days
+      covers generator-1 oil, due 2027-01-20 by projected hours
+    Visit York on 2027-02-28 (or 2027-02-07 to 2027-02-28)
+      do     aircon-2 coils, due 2027-02-28 by days
+    No date yet at York: generator-2 belt
+
+## Use it
+Add `require duelist v0.0.0` and `replace duelist => PATH/go` to your go.mod, where PATH is this folder. `go doc -all duelist` lists the calls.
+
+```go
+package main
+
+import (
+	"errors"
+	"fmt"
+	"log"
+
+	"duelist"
+)
+
+func main() {
+	register, err := duelist.New()
+	if err != nil {
+		log.Fatal(err)
+	}
+	defer register.Close()
+
+	const hour = duelist.Hour // Running time is counted in tenths of an hour.
+	start := duelist.Date(2027, 1, 1)
+	err = errors.Join(
+		register.AddMeteredEquipment("generator-1", "Leeds", start, 0),
+		register.AddService("generator-1", duelist.Service{Name: "oil", Days: 180, Running: 250 * hour, EarlyDays: 14}),
+		register.ReplaceMeter("generator-1", start+20, 100*hour, 0),
+		register.RecordReading("generator-1", start+30, 50*hour))
+	if err != nil {
+		log.Fatal(err)
+	}
+
+	plan, err := register.Plan(start+30, 30) // Today, and how many days count as recent use.
+	if err != nil {
+		log.Fatal(err)
+	}
+	fmt.Println(len(plan.Overdue), plan.Visits[0].Day) // 0 2027-02-20
+}
+```
+
+- The register is in memory, and has no clock. Your program keeps the records, and loads them when it starts, oldest first.
+- To correct a record, change an interval or move a machine, remove the equipment and enter it again.
+- A plan has only the next occurrence of each service, however far off. Take the visits that you need, and plan again as jobs are completed.
+- NOTES.md has the rules that SPEC.md leaves open, such as when work counts as overdue.
+
+A bank with 20,000 machines and two years of weekly readings loads in about 2 seconds, is planned in under 0.2, and takes about 170 MB. Planning grows with the square of one branch's size, and takes 3 seconds if all of those machines are at one branch.
+
+## What's proved
+These hold for every input to the Stet library.
+
+- A service is due on the earlier of its two limits' days. Once a reading shows that its hours are used up, it's due no later than that reading, and it's never due before the day that it was last done. The exact day that's estimated for the hours, and the choice of recent readings, are only tested.
+- Completing a service resets it and all that it includes, at any depth, and resets nothing else.
+- Replacing a meter keeps all the hours up to its last reading, and accumulated hours never go down from one reading to the next. Which meter a late reading belongs to is only tested.
+- Every day that a visit offers is today or later, and is inside the window of each of its jobs, which are all at its branch. A covered service is included in one of those jobs, and its window hasn't closed by then, though it may not have opened.
+- Every service is in the plan, as overdue, in a visit or undated. It's overdue exactly when its window has closed.
+- A refused call changes nothing, and no call with valid text panics. The Go package refuses invalid UTF-8. Running out of memory still ends a call, and closes the register.
+
+## What's only tested
+- That valid records are accepted, and which error an invalid one gets. The whole register is compared with a plain model of one generator.
+- That a branch gets the fewest visits possible, which is compared with trying every choice of days.
+- That no service is listed twice, the day that's proposed within a visit's range, and the order of the lists.
+- The Go package and the caller, including several goroutines at once.
+
+## Files
+| | |
+|-|-|
+| duelist.stet | The calls that Go sees, and the checks on their input |
+| core/ | Meters, projection, resets, due days, visits and the plan, each with its tests |
+| tests/ | The comparison with a model |
+| go/ | The Go package, the caller and their tests, which test/hosts.sh runs |
