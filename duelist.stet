@@ -7,6 +7,7 @@
 must not panic
 
 import ./core/equipment { Equipment, Terms }
+import ./core/meter { Reading }
 import ./core/plan { Plan, make_plan }
 import ./core/problem { Problem }
 import ./core/units { Day, Days, Period, RunningPeriod, Tenths }
@@ -25,14 +26,43 @@ pub data NewService {
 }
 
 pub type Register { fleet: Map<Text, Equipment> }
+  // This also covers any call that's added later.
+  claim every method {
+    if fails { identical(self, old self) }
+  }
 
-export fn Register.new() -> Register { Register { fleet: Map() } }
+export fn Register.new() -> Register {
+  claim result.fleet.is_empty()
+
+  Register { fleet: Map() }
+}
 
 // Adds a machine whose services all count from the day `since`. `shown` is what its hour meter
 // showed then, or none if it has no meter.
 export fn Register.add_equipment(edit self, id: Str, branch: Str, since: Int, shown: Int?)
     fails Problem {
   claim if fails { identical(self, old self) }
+  claim @differs_only_in(id, old self)
+  claim fails
+    == (id.is_blank()
+      or branch.is_blank()
+      or (old @fleet).has(id)
+      or Day.of(since) is none
+      or Tenths.of(shown else 0) is none)
+
+  claim if succeeds {
+    @fleet.get(id) is some(unit)
+      and unit.branch == branch
+      and unit.start.day == since
+      and unit.start.total == shown
+      and unit.services.is_empty()
+      and if shown is some(tenths) {
+        unit.meter is some(meter)
+          and meter.readings == [Reading { day: since, shown: tenths, total: tenths }]
+      } else {
+        unit.meter is none
+      }
+  }
 
   if id.is_blank() or branch.is_blank() { fail :blank_name }
   if @fleet.has(id) { fail :duplicate_equipment }
@@ -42,6 +72,9 @@ export fn Register.add_equipment(edit self, id: Str, branch: Str, since: Int, sh
 // Forgets a machine, with its services and its history.
 export fn Register.remove_equipment(edit self, id: Str) fails Problem {
   claim if fails { identical(self, old self) }
+  claim @differs_only_in(id, old self)
+  claim succeeds == (old @fleet).has(id)
+  claim not @fleet.has(id)
 
   if @fleet.swap_remove(id) is none { fail :unknown_equipment }
 }
@@ -125,6 +158,13 @@ export fn Register.plan(self, today: Int, recent_days: Int) -> Plan fails Proble
 }
 
 export fn describe(problem: Problem) -> Str { problem.message }
+
+// Whether every machine but `id` is just as it was, with none added or lost.
+spec fn Register.differs_only_in(self, id: Str, before: Register) -> Bool {
+  every other: Text {
+    other == id or identical(@fleet.get(other), before.fleet.get(other))
+  }
+}
 
 fn checked_day(day: Int) -> Day fails Problem { Day.of(day) else fail :out_of_range }
 

@@ -31,6 +31,21 @@ test "equipment that's removed leaves the plan, and its id is free again" {
   expect register.running_time("gen") fails :no_meter
 }
 
+test "removing a machine leaves the others on the list" {
+  ids: List<Text> = ["a", "b", "c"]
+  var register = Register.new()
+  for id in ids {
+    register.add_equipment(id, "branch {id}", 0, 0)
+    register.add_service(id, oil())
+  }
+
+  before = register.plan(0, 30).visits
+  expect before.size == 3
+  gone = ids[each(0..3)]
+  register.remove_equipment(gone)
+  expect register.plan(0, 30).visits == before.filter(visit => visit.branch != "branch {gone}")
+}
+
 test "unknown equipment and blank names are refused" {
   var register = with_generator()
   expect register.remove_equipment("x") fails :unknown_equipment
