@@ -6,7 +6,7 @@
 
 must not panic
 
-import ./core/equipment { Equipment, Terms }
+import ./core/equipment { Equipment, Service, Terms }
 import ./core/meter { Reading }
 import ./core/plan { Plan, make_plan }
 import ./core/problem { Problem }
@@ -82,6 +82,17 @@ export fn Register.remove_equipment(edit self, id: Str) fails Problem {
 // Adds a service to a machine. Those that it includes have to be added first.
 export fn Register.add_service(edit self, id: Str, service: NewService) fails Problem {
   claim if fails { identical(self, old self) }
+  claim @differs_only_in(id, old self)
+  claim succeeds == ((old @fleet).get(id) is some(unit) and can_add(service, unit))
+
+  // The machine gains the service as it was entered, and is otherwise as it was.
+  claim if succeeds {
+    (old @fleet).get(id) is some(before)
+      and @fleet.get(id) is some(after)
+      and after.services.get(service.name) is some(kept)
+      and is_as_entered(kept, service, before)
+      and after.differs_only_in(service.name, before)
+  }
 
   edit unit = @fleet.get(id) else fail :unknown_equipment
   if service.name.is_blank() { fail :blank_name }
@@ -164,6 +175,31 @@ spec fn Register.differs_only_in(self, id: Str, before: Register) -> Bool {
   every other: Text {
     other == id or identical(@fleet.get(other), before.fleet.get(other))
   }
+}
+
+spec fn can_add(entered: NewService, unit: Equipment) -> Bool {
+  not entered.name.is_blank()
+    and not unit.services.has(entered.name)
+    and (entered.days is not none or entered.tenths is not none)
+    and (entered.tenths is none or unit.meter is not none)
+    and Period.of(entered.days else 1) is not none
+    and RunningPeriod.of(entered.tenths else 1) is not none
+    and Days.of(entered.early_days) is not none
+    and Days.of(entered.grace_days) is not none
+    and every minor in entered.includes { unit.services.has(minor) }
+}
+
+// Whether `kept` has the limits and the window that were entered, and includes each of the
+// machine's services that was named, all that those include, and nothing else.
+spec fn is_as_entered(kept: Service, entered: NewService, unit: Equipment) -> Bool {
+  kept.terms.days == entered.days
+    and kept.terms.tenths == entered.tenths
+    and kept.terms.early_days == entered.early_days
+    and kept.terms.grace_days == entered.grace_days
+    and kept.resets.is_empty()
+    and every other: Text {
+      kept.includes.has(other) == entered.includes.any(minor => unit.job_resets(minor, other))
+    }
 }
 
 fn checked_day(day: Int) -> Day fails Problem { Day.of(day) else fail :out_of_range }

@@ -22,6 +22,26 @@ test "a generator goes from readings to a visit, to overdue, to done" {
   expect register.plan(51, 30).visits.map(visit => visit.day) == [101]
 }
 
+test "a major service resets each of the services that it names, and no other" {
+  var register = with_generator()
+  register.add_service("gen", NewService { ..oil(), name: "filter" })
+  register.add_service("gen", NewService { ..oil(), name: "belt" })
+  register.add_service("gen", NewService { ..oil(), name: "annual", includes: ["oil", "filter"] })
+  register.complete("gen", "annual", 100, 0)
+  resets = register.plan(999, 30).overdue.map(job => "{job.service} {job.counts_from}")
+  expect resets.sorted() == ["annual 100", "belt 0", "filter 100", "oil 100"]
+}
+
+test "a visit offers just the window that the caller gave" {
+  early_days = each(0, 1, 60, 180)
+  grace_days = each(0, 7, 3_652_424)
+  var register = Register.new()
+  register.add_equipment("gen", "Leeds", 0, 0)
+  register.add_service("gen", NewService { ..oil(), early_days, grace_days })
+  offered = register.plan(0, 30).visits.map(visit => (visit.earliest, visit.latest))
+  expect offered == [(180 - early_days, 180 + grace_days)]
+}
+
 test "equipment that's removed leaves the plan, and its id is free again" {
   var register = with_generator()
   expect register.add_equipment("gen", "York", 0, none) fails :duplicate_equipment

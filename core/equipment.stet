@@ -27,9 +27,32 @@ pub type Equipment {
       @meter is some(meter) and every reset in service.resets { was_read(meter, reset) }
     }
   }
+  // A service includes only other services of this machine, and with each one all that it includes.
+  claim every name, service in @services {
+    every minor in service.includes {
+      minor != name
+        and @services.get(minor) is some(smaller)
+        and every least in smaller.includes { service.includes.has(least) }
+    }
+  }
 
 pub spec fn was_read(meter: Meter, reset: Reset) -> Bool {
   any reading in meter.readings { reading.day == reset.day and reading.total == reset.total }
+}
+
+// Whether completing the service `done` should reset the one called `name`.
+pub spec fn Equipment.job_resets(self, done: Str, name: Str) -> Bool {
+  name == done or (@services.get(done) is some(service) and service.includes.has(name))
+}
+
+// Whether everything but the service `name` is just as it was.
+pub spec fn Equipment.differs_only_in(self, name: Str, before: Equipment) -> Bool {
+  @branch == before.branch
+    and @start == before.start
+    and identical(@meter, before.meter)
+    and every other: Text {
+      other == name or identical(@services.get(other), before.services.get(other))
+    }
 }
 
 // `shown` is what the meter shows on the day `since`, or none if there's no meter.
