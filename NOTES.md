@@ -25,7 +25,8 @@ SPEC.md is silent on these. Each gives the answer that the library follows today
 - There's no projection if the meter didn't move in that time, if all readings are from one day, or if the day would be past the year 9999.
 - A plan ignores readings and jobs dated after its `today`, so a mistyped year can't hide a service. `RunningTime` counts them all.
 - Until it's first done, a service counts from the day that the equipment's records start, even if it was added later. Earlier records are refused.
-- A reading is refused if the meter would have run backwards, or more than 24 hours a day, counting both the first day and the last.
+- A reading is refused if the meter would have run backwards, or more than 24 hours a day between it and any other reading, counting both the first day and the last.
+- A refused reading that could have come at several points in its day is reported as too fast if it would be at any of them.
 - Readings and jobs may be entered late. A replacement can't be dated before the meter's latest reading.
 - A reading on the day of a replacement is taken as the new meter's if it could be, and otherwise as the old one's.
 - A job joins the first visit that its window allows. The proposed day is the first due day of the visit's services, or the nearest day after it that suits all of its jobs.

@@ -1,7 +1,7 @@
 // Turns the readings of an hour meter, and of those that replace it, into accumulated hours.
 
 import ./problem { Problem }
-import ./units { Day, Days, Tenths, tenths_per_day }
+import ./units { Day, Tenths, tenths_per_day }
 
 // On `day` the meter showed `shown`, and the equipment had run for `total` on all of its meters.
 // A replacement is a reading whose `shown` is where the new meter starts.
@@ -13,6 +13,12 @@ pub type Meter { pub readonly readings: List<Reading> }
   claim every i in 0..@readings.size {
     every j in i..@readings.size {
       @readings[i].day <= @readings[j].day and @readings[i].total <= @readings[j].total
+    }
+  }
+  // No two readings are further apart in hours than their days allow.
+  claim every i in 0..@readings.size {
+    every j in i..@readings.size {
+      @readings[j].total - @readings[i].total <= (@readings[j].day - @readings[i].day + 1) * 240
     }
   }
 
@@ -32,8 +38,14 @@ pub fn Meter.record(edit self, day: Day, shown: Tenths) -> Tenths fails Problem 
   claim if succeeds { @readings.has(Reading { day, shown, total: result }) }
   claim every reading in old @readings { @readings.has(reading) }
 
+  claim succeeds == (old self).accepts(day, shown)
+  claim if succeeds { @has_gained(Reading { day, shown, total: result }, old self) }
+
   // The newest reading adds just what its own meter has counted.
-  claim if day > latest.day { succeeds == is_possible(latest, day, shown) }
+  claim if day > latest.day {
+    succeeds == (old self).fits((old @readings).size, day, shown)
+  }
+
   claim if day > latest.day and succeeds {
     @latest() == Reading { day, shown, total: result }
       and result == latest.total + shown - latest.shown
@@ -44,11 +56,19 @@ pub fn Meter.record(edit self, day: Day, shown: Tenths) -> Tenths fails Problem 
 
   // A day has no clock time, so a reading may belong before others of its own day, and even before
   // a replacement. It goes in the last place where it fits.
-  while at > 1 and @readings[at - 1].day == day and @problem_at(at, day, shown) is not none {
+  var is_too_fast = false
+  while @problem_at(at, day, shown) is some(problem) {
+    invariant every later in at + 1..=@readings.size { not @fits(later, day, shown) }
+
+    // Nearly any reading runs backwards in one of those places, so that's the less useful reason.
+    if problem is :meter_too_fast { is_too_fast = true }
+    if at == 1 or @readings[at - 1].day < day {
+      fail if is_too_fast { Problem.meter_too_fast } else { problem }
+    }
+
     at -= 1
   }
 
-  if @problem_at(at, day, shown) is some(problem) { fail problem }
   total = total_after(@readings[at - 1], shown)
   @readings.insert(at, Reading { day, shown, total })
   total
@@ -58,7 +78,7 @@ pub fn Meter.record(edit self, day: Day, shown: Tenths) -> Tenths fails Problem 
 pub fn Meter.replace(edit self, day: Day, last_shown: Tenths, first_shown: Tenths) fails Problem {
   spec latest = (old self).latest()
 
-  claim succeeds == (day >= latest.day and is_possible(latest, day, last_shown))
+  claim succeeds == (old self).fits((old @readings).size, day, last_shown)
   claim if fails { identical(self, old self) }
   claim if succeeds { @readings == old @readings + [@latest()] }
   claim if succeeds { @latest().day == day and @latest().shown == first_shown }
@@ -76,10 +96,36 @@ pub fn Meter.replace(edit self, day: Day, last_shown: Tenths, first_shown: Tenth
   @readings.push(Reading { day, shown: first_shown, total })
 }
 
-// Whether the same meter could show `shown` on `day`, having given the `earlier` reading.
-spec fn is_possible(earlier: Reading, day: Int, shown: Int) -> Bool {
-  gain = shown - earlier.shown
-  0 <= gain <= (day - earlier.day + 1) * 240 and earlier.total + gain <= 1_000_000_000
+pub spec fn Meter.accepts(self, day: Int, shown: Int) -> Bool {
+  any at in 1..=@readings.size { @fits(at, day, shown) }
+}
+
+// Whether this is `before` with just one more reading, in the last place where that fits.
+pub spec fn Meter.has_gained(self, reading: Reading, before: Meter) -> Bool {
+  was = before.readings
+  any at in 1..=was.size {
+    before.fits(at, reading.day, reading.shown)
+      and (every later in at + 1..=was.size { not before.fits(later, reading.day, reading.shown) })
+      and reading.total == was[at - 1].total + reading.shown - was[at - 1].shown
+      and @readings == was[..at] + [reading] + was[at..]
+  }
+}
+
+// Whether a reading could go just before position `at`, on the same meter as the one before it.
+pub spec fn Meter.fits(self, at: Int, day: Int, shown: Int) -> Bool {
+  if not 1 <= at <= @readings.size { return false }
+  total = @readings[at - 1].total + shown - @readings[at - 1].shown
+  total <= 1_000_000_000
+    and (every i in 0..at {
+      could_run(total - @readings[i].total, day - @readings[i].day)
+    })
+    and every i in at..@readings.size {
+      could_run(@readings[i].total - total, @readings[i].day - day)
+    }
+}
+
+spec fn could_run(tenths: Int, days_apart: Int) -> Bool {
+  days_apart >= 0 and 0 <= tenths <= (days_apart + 1) * 240
 }
 
 fn total_after(earlier: Reading, shown: Tenths) -> Int { earlier.total + shown - earlier.shown }
@@ -89,17 +135,33 @@ fn Meter.problem_at(self, at: Size, day: Day, shown: Tenths) -> Problem? {
   require 1 <= at <= @readings.size
   require @readings[at - 1].day <= day, at == @readings.size or day <= @readings[at].day
 
-  before = @readings[at - 1]
-  total = Tenths.of(total_after(before, shown))
-    else return if shown < before.shown { :meter_went_back } else { :meter_too_fast }
-  if problem_with(total - before.total, day - before.day) is some(problem) { return problem }
-  after = try @readings.get(at)
-  problem_with(after.total - total, after.day - day)
+  claim (result is none) == @fits(at, day, shown)
+
+  total = total_after(@readings[at - 1], shown)
+  if total < @readings[at - 1].total { return :meter_went_back }
+  reading = Reading { day, shown, total: Tenths.of(total) else return :meter_too_fast }
+
+  // A mistyped reading that got in would make services fall due early, and every true reading after
+  // it look too low. One day's excess is allowed, for readings taken early on one day and late on
+  // another. The other readings keep that rule among themselves, so each search can stop as soon as
+  // there's no excess, which is usually at once.
+  for i in reverse 0..at {
+    tenths = excess(@readings[i], reading)
+    if tenths <= 0 { break }
+    if tenths > tenths_per_day { return :meter_too_fast }
+  }
+
+  if at < @readings.size and @readings[at].total < total { return :meter_went_back }
+  for i in at..@readings.size {
+    tenths = excess(reading, @readings[i])
+    if tenths <= 0 { break }
+    if tenths > tenths_per_day { return :meter_too_fast }
+  }
+
+  none
 }
 
-// A mistyped reading that got in would make services fall due early, and every true reading after
-// it look too low. The extra day is for readings taken early on one day and late on the other.
-fn problem_with(gain: Int, days_apart: Days) -> Problem? {
-  if gain < 0 { return :meter_went_back }
-  if gain > (days_apart + 1) * tenths_per_day { :meter_too_fast } else { none }
+// How much more a machine ran between two readings than 24 hours for each day that they're apart.
+fn excess(earlier: Reading, later: Reading) -> Int {
+  later.total - earlier.total - (later.day - earlier.day) * tenths_per_day
 }

@@ -40,6 +40,54 @@ test "a reading that can't be true is refused" {
   expect meter.record(11, 6080) == 6080
 }
 
+test "a second reading of a day that's too high isn't said to run backwards" {
+  var meter = Meter.new(0, 5000)
+  _ = meter.record(10, 5600)
+  expect meter.record(10, 5841) fails :meter_too_fast
+  expect meter.record(10, 4999) fails :meter_went_back
+  meter.replace(20, 5700, 0)
+  expect meter.record(20, 241) fails :meter_too_fast
+}
+
+test "several readings can't add up to more than 24 hours a day" {
+  var meter = Meter.new(0, 0)
+  _ = meter.record(1, 400)
+  _ = meter.record(2, 700)
+  expect meter.record(3, 961) fails :meter_too_fast
+  expect meter.replace(3, 961, 0) fails :meter_too_fast
+  meter.replace(3, 960, 0)
+  expect meter.record(4, 241) fails :meter_too_fast
+  expect meter.record(4, 240) == 1200
+}
+
+test "one day's readings can't add up to more than 24 hours, even across a new meter" {
+  var meter = Meter.new(0, 0)
+  _ = meter.record(0, 239)
+  expect meter.record(0, 241) fails :meter_too_fast
+  meter.replace(0, 239, 0)
+
+  // The new meter can't have got this far, so it's an earlier reading of the old one.
+  expect meter.record(0, 2) == 2
+  expect meter.record(0, 1) == 240
+}
+
+test "a late reading has to leave time for all of those after it" {
+  var meter = Meter.new(0, 0)
+  _ = meter.record(10, 400)
+  _ = meter.record(11, 880)
+  expect meter.record(9, 159) fails :meter_too_fast
+  expect meter.record(9, 160) == 160
+}
+
+type TimeOfDay = Int where 0 <= it <= 240
+
+test "a machine that never stops can be read at any time of day" (times: List<TimeOfDay>) {
+  var meter = Meter.new(0, 0)
+  for day, time in times {
+    expect meter.record(day, day * 240 + time) == day * 240 + time
+  }
+}
+
 test "a replacement that can't be true is refused" {
   var meter = Meter.new(0, 5000)
   _ = meter.record(10, 5600)

@@ -81,7 +81,12 @@ test "the register agrees with the model" (steps: List<Step>) {
   for step in steps {
     match step {
       :run(days, used) => {
-        tenths = min(Int(used), (days + 1) * 240)
+        // It can't have run for more than 24 hours a day since any earlier reading.
+        var tenths = Int(used)
+        for point in points {
+          tenths = min(tenths, point.total + (now.day + days - point.day + 1) * 240 - now.total)
+        }
+
         now = Point { day: now.day + days, total: now.total + tenths }
         shown += tenths
         register.record_reading("gen", now.day, shown)
