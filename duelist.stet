@@ -102,6 +102,18 @@ export fn Register.add_service(edit self, id: Str, service: NewService) fails Pr
 // Records what a machine's meter showed on a day. Readings may come in any order.
 export fn Register.record_reading(edit self, id: Str, day: Int, shown: Int) fails Problem {
   claim if fails { identical(self, old self) }
+  claim @differs_only_in(id, old self)
+  claim succeeds == ((old @fleet).get(id) is some(unit) and can_read(unit, day, shown))
+
+  // The meter gains just this reading, and no service is reset.
+  claim if succeeds { @fleet[id].differs_only_in_meter((old @fleet)[id]) }
+  claim if succeeds {
+    (old @fleet)[id].meter is some(before)
+      and @fleet[id].meter is some(after)
+      and any reading in after.readings {
+        reading.day == day and reading.shown == shown and after.has_gained(reading, before)
+      }
+  }
 
   edit unit = @fleet.get(id) else fail :unknown_equipment
   _ = unit.record_reading(checked_day(day), checked_tenths(shown))
@@ -111,11 +123,22 @@ export fn Register.record_reading(edit self, id: Str, day: Int, shown: Int) fail
 export fn Register.replace_meter(edit self, id: Str, day: Int, last_shown: Int, first_shown: Int)
     fails Problem {
   claim if fails { identical(self, old self) }
+  claim @differs_only_in(id, old self)
+  claim succeeds
+    == ((old @fleet).get(id) is some(unit)
+      and unit.meter is some(meter)
+      and Day.of(day) is not none
+      and Tenths.of(last_shown) is not none
+      and Tenths.of(first_shown) is not none
+      and meter.fits(meter.readings.size, day, last_shown))
 
   // The old meter's hours are kept, up to its last reading, and no service is reset.
+  claim if succeeds { @fleet[id].differs_only_in_meter((old @fleet)[id]) }
   claim if succeeds {
     (old @fleet)[id].meter is some(before)
       and @fleet[id].meter is some(after)
+      and after.readings == before.readings + [after.latest()]
+      and after.latest().day == day
       and after.latest().total == before.latest().total + last_shown - before.latest().shown
       and after.latest().total >= before.latest().total
       and after.latest().shown == first_shown
@@ -130,6 +153,12 @@ export fn Register.replace_meter(edit self, id: Str, day: Int, last_shown: Int, 
 // reading at the time, and is needed if any of those has a limit in running hours.
 export fn Register.complete(edit self, id: Str, service: Str, day: Int, shown: Int?) fails Problem {
   claim if fails { identical(self, old self) }
+  claim @differs_only_in(id, old self)
+  claim succeeds == ((old @fleet).get(id) is some(unit) and can_complete(unit, service, day, shown))
+  claim if succeeds {
+    @fleet[id].has_gained_job(service, day, shown, (old @fleet)[id])
+  }
+
   claim if succeeds {
     every name, each in @fleet[id].services {
       if name == service or @fleet[id].services[service].includes.has(name) {
@@ -140,16 +169,21 @@ export fn Register.complete(edit self, id: Str, service: Str, day: Int, shown: I
     }
   }
 
-  claim every other: Text {
-    other == id or identical(@fleet.get(other), (old @fleet).get(other))
-  }
-
   edit unit = @fleet.get(id) else fail :unknown_equipment
   unit.complete(service, checked_day(day), checked_reading(shown))
 }
 
 // Returns a machine's running time over all of its meters, as of its latest reading.
 export fn Register.running_time(self, id: Str) -> Int fails Problem {
+  claim succeeds == (@fleet.get(id) is some(unit) and unit.meter is not none)
+
+  // It's the most that any reading has stood for, so no hours go missing.
+  claim if succeeds {
+    @fleet[id].meter is some(meter)
+      and (any reading in meter.readings { reading.total == result })
+      and every reading in meter.readings { reading.total <= result }
+  }
+
   unit = @fleet.get(id) else fail :unknown_equipment
   meter = unit.meter else fail :no_meter
   meter.latest().total
@@ -200,6 +234,21 @@ spec fn is_as_entered(kept: Service, entered: NewService, unit: Equipment) -> Bo
     and every other: Text {
       kept.includes.has(other) == entered.includes.any(minor => unit.job_resets(minor, other))
     }
+}
+
+spec fn can_read(unit: Equipment, day: Int, shown: Int) -> Bool {
+  Day.of(day) is not none
+    and Tenths.of(shown) is not none
+    and unit.meter is some(meter)
+    and meter.accepts(day, shown)
+}
+
+spec fn can_complete(unit: Equipment, done: Str, day: Int, shown: Int?) -> Bool {
+  if not unit.services.has(done) or Day.of(day) is none or day < unit.start.day { return false }
+  if shown is some(tenths) { return can_read(unit, day, tenths) }
+  every name, service in unit.services {
+    if unit.job_resets(done, name) { service.terms.tenths is none }
+  }
 }
 
 fn checked_day(day: Int) -> Day fails Problem { Day.of(day) else fail :out_of_range }

@@ -55,6 +55,54 @@ pub spec fn Equipment.differs_only_in(self, name: Str, before: Equipment) -> Boo
     }
 }
 
+pub spec fn Equipment.differs_only_in_meter(self, before: Equipment) -> Bool {
+  @branch == before.branch and @start == before.start and identical(@services, before.services)
+}
+
+// Whether this is `before` with just one more job, and the job's reading if it had one.
+pub spec fn Equipment.has_gained_job(
+  self,
+  done: Str,
+  day: Int,
+  shown: Int?,
+  before: Equipment,
+) -> Bool {
+  if @branch != before.branch or @start != before.start { return false }
+  if shown is none {
+    return identical(@meter, before.meter) and @has_gained_resets(done, day, none, before)
+  }
+
+  before.meter is some(was) and @meter is some(meter) and any reading in meter.readings {
+    reading.day == day
+      and reading.shown == shown
+      and meter.has_gained(reading, was)
+      and @has_gained_resets(done, day, reading.total, before)
+  }
+}
+
+// Whether the services are as they were, but for one more reset on each that `done` resets.
+spec fn Equipment.has_gained_resets(
+  self,
+  done: Str,
+  day: Int,
+  total: Tenths?,
+  before: Equipment,
+) -> Bool {
+  @services.keys() == before.services.keys() and every name, was in before.services {
+    @services.get(name) is some(service)
+      and service.terms == was.terms
+      and identical(service.includes, was.includes)
+      and if before.job_resets(done, name) {
+        service.resets.last() is some(reset)
+          and service.resets == was.resets + [reset]
+          and reset.day == day
+          and reset.total == total
+      } else {
+        service.resets == was.resets
+      }
+  }
+}
+
 // `shown` is what the meter shows on the day `since`, or none if there's no meter.
 pub fn Equipment.new(branch: Str, since: Day, shown: Tenths?) -> Equipment {
   meter = shown.map(tenths => Meter.new(since, tenths))
@@ -107,6 +155,7 @@ pub fn Equipment.replace_meter(edit self, day: Day, last_shown: Tenths, first_sh
 // Records a finished job. `shown` is the meter's reading at the time.
 pub fn Equipment.complete(edit self, name: Str, day: Day, shown: Tenths?) fails Problem {
   claim if fails { identical(self, old self) }
+  claim if succeeds { @has_gained_job(name, day, shown, old self) }
 
   // The service and all that it includes now count from this day, and no other is touched.
   claim if succeeds {
@@ -150,6 +199,13 @@ pub fn Equipment.complete(edit self, name: Str, day: Day, shown: Tenths?) fails 
 pub fn Equipment.last_reset(self, service: Service, today: Day) -> Reset {
   claim result == @start or (service.resets.has(result) and result.day <= today)
   claim every reset in service.resets { reset.day > today or not is_later(reset, result) }
+
+  // No job is passed over for an earlier one, or for one with fewer hours on the same day.
+  claim every reset in service.resets {
+    if result.day <= reset.day <= today {
+      reset.day == result.day and (reset.total else 0) <= (result.total else 0)
+    }
+  }
 
   var last = @start
   for reset in service.resets {
