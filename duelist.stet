@@ -26,9 +26,12 @@ pub data NewService {
 }
 
 pub type Register { fleet: Map<Text, Equipment> }
-  // This also covers any call that's added later.
+  // These also cover any call that's added later.
   claim every method {
     if fails { identical(self, old self) }
+  }
+  claim every method except [remove_equipment] {
+    every id, before in old @fleet { @fleet.get(id) is some(unit) and unit.has_all_of(before) }
   }
 
 export fn Register.new() -> Register {

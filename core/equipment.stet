@@ -45,6 +45,18 @@ pub spec fn Equipment.job_resets(self, done: Str, name: Str) -> Bool {
   name == done or (@services.get(done) is some(service) and service.includes.has(name))
 }
 
+// Whether no service, job or reading that `before` had has been lost.
+pub spec fn Equipment.has_all_of(self, before: Equipment) -> Bool {
+  has_jobs = every name, was in before.services {
+    @services.get(name) is some(service) and every reset in was.resets { service.resets.has(reset) }
+  }
+
+  was = before.meter else return has_jobs
+  has_jobs
+    and @meter is some(meter)
+    and every reading in was.readings { meter.readings.has(reading) }
+}
+
 // Whether everything but the service `name` is just as it was.
 pub spec fn Equipment.differs_only_in(self, name: Str, before: Equipment) -> Bool {
   @branch == before.branch

@@ -25,6 +25,17 @@ pub fn make_plan(fleet: Map<Text, Equipment>, today: Day, recent_days: Period) -
 
   claim result.undated == listed.1
 
+  // Each of the fleet's services is listed just once, and nothing else is.
+  claim every job: Job {
+    result.overdue.count_of(job) + times_in(result.visits, job)
+      == if is_next_job(job, fleet, today, recent_days) { 1 } else { 0 }
+  }
+
+  claim every item: Undated {
+    result.undated.count_of(item)
+      == if has_no_date(item, fleet, today, recent_days) { 1 } else { 0 }
+  }
+
   (jobs, undated) = list_jobs(fleet, today, recent_days)
   var overdue = jobs.filter(job => job.due.latest < today)
   overdue.sort_by(job => job.due.latest)
@@ -33,6 +44,33 @@ pub fn make_plan(fleet: Map<Text, Equipment>, today: Day, recent_days: Period) -
     visits: visit_branches(jobs.filter(job => job.due.latest >= today), today),
     undated,
   }
+}
+
+// This fixes every field, so a service has at most one such job.
+spec fn is_next_job(
+  job: Job,
+  fleet: Map<Text, Equipment>,
+  today: Day,
+  recent_days: Period,
+) -> Bool {
+  fleet.get(job.equipment) is some(unit)
+    and unit.services.get(job.service) is some(service)
+    and job.branch == unit.branch
+    and job.includes == service.includes.keys()
+    and job.counts_from == unit.last_reset(service, today).day
+    and job.due == next_due(unit, job.service, today, recent_days)
+}
+
+spec fn has_no_date(
+  item: Undated,
+  fleet: Map<Text, Equipment>,
+  today: Day,
+  recent_days: Period,
+) -> Bool {
+  fleet.get(item.equipment) is some(unit)
+    and unit.services.has(item.service)
+    and item.branch == unit.branch
+    and next_due(unit, item.service, today, recent_days) is none
 }
 
 fn visit_branches(jobs: [Job], today: Day) -> List<Visit> {
@@ -77,17 +115,59 @@ fn list_jobs(
   }
 
   // Every job is a real service's, so it can't cover one that it wouldn't reset.
-  claim every job in result.0 {
-    fleet.get(job.equipment) is some(unit)
-      and unit.services.get(job.service) is some(service)
-      and job.branch == unit.branch
-      and job.due == next_due(unit, job.service, today, recent_days)
-      and job.includes == service.includes.keys()
+  claim every job: Job {
+    result.0.count_of(job) == if is_next_job(job, fleet, today, recent_days) { 1 } else { 0 }
+  }
+
+  claim every item: Undated {
+    result.1.count_of(item) == if has_no_date(item, fleet, today, recent_days) { 1 } else { 0 }
   }
 
   var jobs = List<Job>(), undated = List<Undated>()
   for id, unit in fleet {
+    invariant every job: Job {
+      jobs.count_of(job)
+        == if not _rest.has(job.equipment) and is_next_job(job, fleet, today, recent_days) {
+          1
+        } else {
+          0
+        }
+    }
+
+    invariant every item: Undated {
+      undated.count_of(item)
+        == if not _rest.has(item.equipment) and has_no_date(item, fleet, today, recent_days) {
+          1
+        } else {
+          0
+        }
+    }
+
+    spec earlier_jobs = jobs
+    spec earlier_undated = undated
     for name, _ in unit.services {
+      invariant every job: Job {
+        jobs.count_of(job)
+          == if job.equipment == id
+              and not _rest.has(job.service)
+              and is_next_job(job, fleet, today, recent_days) {
+                1
+              } else {
+                earlier_jobs.count_of(job)
+              }
+      }
+
+      invariant every item: Undated {
+        undated.count_of(item)
+          == if item.equipment == id
+              and not _rest.has(item.service)
+              and has_no_date(item, fleet, today, recent_days) {
+                1
+              } else {
+                earlier_undated.count_of(item)
+              }
+      }
+
       if next_job(id, unit, name, today, recent_days) is some(job) {
         jobs.push(job)
       } else {
