@@ -31,6 +31,11 @@ pub fn next_due(unit: Equipment, name: Str, today: Day, recent_days: Period) -> 
     due.earliest == due.day - terms.early_days and due.latest == due.day + terms.grace_days
   }
 
+  // The cause says whether a reading has shown the hours used up.
+  claim if result is some(due) and due.cause is not :days {
+    hours_crossing(unit, name, today, recent_days)?.is_projected == (due.cause is :projected_hours)
+  }
+
   // Once a reading shows that the hours are used up, it's due no later than that reading. And the
   // hours never make it due before a reading that shows some left.
   claim if unit.meter is some(meter) and terms.tenths is some(limit) and last.total is some(total) {
@@ -63,6 +68,15 @@ pub fn next_due(unit: Equipment, name: Str, today: Day, recent_days: Period) -> 
 
 fn hours_crossing(unit: Equipment, name: Str, today: Day, recent_days: Period) -> usage.Crossing? {
   require unit.services.has(name)
+
+  // next_due's claims rest on this function, so it has its own.
+  claim if unit.services[name].terms.tenths is some(tenths) {
+    unit.meter is some(fitted)
+      and unit.last_reset(unit.services[name], today).total is some(from)
+      and result == usage.crossing(fitted, from + tenths, today, recent_days)
+  } else {
+    result is none
+  }
 
   service = unit.services[name]
   limit = try service.terms.tenths

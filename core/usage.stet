@@ -23,6 +23,28 @@ pub fn crossing(meter: Meter, target: Int, today: Day, recent_days: Period) -> C
     }
   }
 
+  // Hours that ran out between two readings are dated as if use was steady between them.
+  claim every at in 1..meter.readings.size {
+    before = meter.readings[at - 1]
+    after = meter.readings[at]
+    if after.day <= today and before.total < target <= after.total {
+      result is some(found) and is_first_day_at(target, found.day, before, after)
+    }
+  }
+
+  // Those that are left are projected from recent use, and have no date only if that gives none.
+  claim every to, last in meter.readings {
+    every since, first in meter.readings {
+      if is_recent_use(meter.readings, since, to, today, recent_days) and last.total < target {
+        if result is some(found) {
+          first.day < last.day and is_first_day_at(target, found.day, first, last)
+        } else {
+          first.day == last.day or not has_reached(target, 2_932_896, first, last)  // 9999-12-31
+        }
+      }
+    }
+  }
+
   readings = meter.readings
   known = readings.partition_point(reading => reading.day <= today)
   if known == 0 { return none }
@@ -44,6 +66,31 @@ pub fn crossing(meter: Meter, target: Int, today: Day, recent_days: Period) -> C
   from = readings[max(old_enough - 1, 0)]
   if from.day == latest.day or from.total == latest.total { return none }
   Crossing { day: try Day.of(day_at_rate(from, latest, target)), is_projected: true }
+}
+
+// Whether `to` is the latest reading by `today`, and `since` is the newest one that's at least
+// `recent_days` older, or else the first.
+spec fn is_recent_use(
+  readings: [Reading],
+  since: Int,
+  to: Int,
+  today: Int,
+  recent_days: Int,
+) -> Bool {
+  last = readings.get(to) else return false
+  every at, reading in readings {
+    (at <= to) == (reading.day <= today)
+      and (at == 0 or (at <= since) == (last.day - reading.day >= recent_days))
+  }
+}
+
+// Whether steady use, at the rate between two readings, has reached `target` by `day`.
+spec fn has_reached(target: Int, day: Int, from: Reading, to: Reading) -> Bool {
+  (day - from.day) * (to.total - from.total) >= (target - from.total) * (to.day - from.day)
+}
+
+spec fn is_first_day_at(target: Int, day: Int, from: Reading, to: Reading) -> Bool {
+  has_reached(target, day, from, to) and not has_reached(target, day - 1, from, to)
 }
 
 // Returns the first day on which steady use, at the rate between two readings, reaches `target`.

@@ -50,5 +50,7 @@ test "there's no date without a rate" {
 }
 
 test "there's no date beyond the calendar" {
+  expect crossing(meter_with([(1, 1)]), 2_932_896, 1, 30) == projected(2_932_896)
+  expect crossing(meter_with([(1, 1)]), 2_932_897, 1, 30) is none
   expect crossing(meter_with([(2_000_000, 1)]), 2_000_000_000, 2_000_000, 30) is none
 }
