@@ -1,0 +1,132 @@
+// Compares the register with a plain one, on several machines at two branches. Records come in any
+// order, and many of them are wrong.
+
+import random
+import ../core/problem { Problem }
+import ../duelist { NewService, Register }
+import ./plain_fleet { Call, Fleet, Machine, after_call, timeline }
+
+// There are few names and days, so that calls often meet.
+const ids: List<Text> = ["gen", "Gen", "aircon", "door"]
+const branches: List<Text> = ["York", "Leeds"]
+const names: List<Text> = ["oil", "Oil", "filter", "annual", "overhaul"]
+
+fn pick<T: Copy>(edit rng: random.Rng, choices: [T]) -> T { choices[rng.below(choices.size)] }
+
+fn draw_service(edit rng: random.Rng, machine: Machine) -> NewService {
+  var includes = List<Text>()
+  for name in names {
+    odds = if machine.services.any(service => service.name == name) { 2 } else { 30 }
+    if rng.below(odds) == 0 { includes.push(name) }
+  }
+
+  NewService {
+    name: pick(edit rng, names),
+    days: if rng.below(4) == 0 { none } else { 1 + rng.below(60) },
+    tenths: if rng.below(3) == 0 { none } else { 50 + 50 * rng.below(40) },
+    early_days: rng.below(pick(edit rng, [3, 10, 100])),
+    grace_days: rng.below(pick(edit rng, [3, 10, 100])),
+    includes,
+  }
+}
+
+// Draws a reading near an earlier one from any of the machine's meters, usually the day's own.
+fn draw_shown(edit rng: random.Rng, machine: Machine, day: Int) -> Int {
+  fitted_by = day - pick(edit rng, [0, 0, 1])
+  dial = machine.dials.last_where(each => each.fitted.day <= fitted_by) else return 0
+  earlier = dial.readings.filter(point => point.day < day).map(point => point.tenths).max()
+  gain = pick(edit rng, [-1, 0, 1, 50, 50, 100, 150, 240, 241, 480, 9000])
+  max((earlier else dial.fitted.tenths) + gain, 0)
+}
+
+fn draw_call(edit rng: random.Rng, known: read Machine?, now: Int) -> Call {
+  day = now + pick(edit rng, [0, 0, 0, 0, -1, -2, -5, -12, 3])
+  first = pick(edit rng, [0, 100, 5000])
+  kind = if known is none and rng.below(4) > 0 { 0 } else { rng.below(40) }
+  machine = known else Machine { branch: "", since: 0 }
+  shown = draw_shown(edit rng, machine, day)
+  match kind {
+    0 => :add_equipment(pick(edit rng, branches), day, if rng.below(4) == 0 { none } else { first })
+    1 => :remove_equipment
+    2..=12 => :add_service(draw_service(edit rng, machine))
+    13..=24 => :record_reading(day, shown)
+    25..=29 => :replace_meter(day, shown, first)
+    30..=32 => :complete(pick(edit rng, names), day, none)
+    else => :complete(pick(edit rng, names), day, shown)
+  }
+}
+
+fn make_call(edit register: Register, id: Str, call: Call) fails Problem {
+  match call {
+    :add_equipment(branch, since, shown) => register.add_equipment(id, branch, since, shown)
+    :remove_equipment => register.remove_equipment(id)
+    :add_service(service) => register.add_service(id, service)
+    :record_reading(day, shown) => register.record_reading(id, day, shown)
+    :replace_meter(day, last, first) => register.replace_meter(id, day, last, first)
+    :complete(service, day, shown) => register.complete(id, service, day, shown)
+  }
+}
+
+fn expect_running_times(register: Register, fleet: Fleet) {
+  for id in ids {
+    if not fleet.has(id) {
+      expect register.running_time(id) fails :unknown_equipment
+    } else if timeline(fleet[id].dials).last() is some(point) {
+      expect register.running_time(id) == point.tenths
+    } else {
+      expect register.running_time(id) fails :no_meter
+    }
+  }
+}
+
+// Names what's awkward about a call that `machine` is about to accept.
+fn awkward_case(machine: Machine, call: Call) -> Str? {
+  match call {
+    :add_service(service) if service.includes.size > 2 => "several included"
+    :record_reading(day, _) if machine.dials.any(dial => dial.fitted.day > day) => "old meter"
+    :record_reading(day, _) if machine.dials.any(dial => dial.removed?.day == day) => "either meter"
+    :complete(name, day, _) if machine.jobs.any(job => job.service == name and job.day > day) =>
+      "late job"
+    else => none
+  }
+}
+
+// Makes the same calls on both registers. Returns the refusals and awkward cases that came up.
+fn compare_run(seed: Int) -> Set<Text> {
+  var rng = random.new(seed), register = Register.new(), fleet = Fleet(), met = Set<Text>()
+  for step in 0..150 {
+    now = step / 3 - 10
+    id = pick(edit rng, ids)
+    call = draw_call(edit rng, fleet.get(id), now)
+    {
+      next = after_call(fleet, id, call)
+      expect make_call(edit register, id, call) succeeds
+      if fleet.get(id) is some(machine) and awkward_case(machine, call) is some(case) {
+        met.add(case)
+      }
+
+      fleet = next
+    } catch problem {
+      expect refusal(edit register, id, call) == problem
+      met.add(problem.name)
+    }
+
+    expect_running_times(register, fleet)
+  }
+
+  met
+}
+
+fn refusal(edit register: Register, id: Str, call: Call) -> Problem? {
+  make_call(edit register, id, call) catch problem { return problem }
+  none
+}
+
+test "a fleet agrees with the plain register" (seed: Int) { _ = compare_run(seed) }
+
+test "the drawn calls reach the awkward cases, and each refusal that depends on the records" {
+  var met = Set<Text>()
+  for seed in 0..20 { met.add_all(compare_run(seed)) }
+  expect Problem.all.filter(problem => not met.has(problem.name)) == [:out_of_range, :blank_name]
+  for case in ["several included", "old meter", "either meter", "late job"] { expect met.has(case) }
+}

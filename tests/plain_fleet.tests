@@ -1,0 +1,141 @@
+// A slow, plain register for fleet.tests to compare with. It shares no logic with the real one: it
+// keeps what was entered, meter by meter, and works out the rest whenever it's asked.
+
+import ../core/problem { Problem }
+import ../duelist { NewService }
+
+pub data Point { day: Int, tenths: Int }
+
+// What one meter showed when it was fitted, while it was in use, and when it was taken out.
+pub data Dial { fitted: Point, readings: List<Point> = [], removed: Point? = none }
+
+// `total` is the running time over all meters, or 0 if it wasn't read.
+pub data Done { service: Text, day: Int, total: Int }
+
+pub data Machine {
+  branch: Text,
+  since: Int,
+  dials: List<Dial> = [],
+  services: List<NewService> = [],
+  jobs: List<Done> = [],
+}
+
+pub type Call =
+  | add_equipment(Text, Int, Int?)
+  | remove_equipment
+  | add_service(NewService)
+  | record_reading(Int, Int)
+  | replace_meter(Int, Int, Int)
+  | complete(Text, Int, Int?)
+
+pub type Fleet = Map<Text, Machine>
+
+// Returns the fleet after a call on the machine `id`. Numbers and names are taken to be in range.
+pub fn after_call(fleet: Fleet, id: Str, call: Call) -> Fleet fails Problem {
+  var next = copy fleet
+  if call is :add_equipment(branch, since, _) {
+    if fleet.has(id) { fail :duplicate_equipment }
+    next[id] = Machine { branch, since }
+  }
+
+  edit machine = next.get(id) else fail :unknown_equipment
+  match call {
+    :add_equipment(_, day, shown) => if shown is some(tenths) {
+      machine.dials.push(Dial { fitted: Point { day, tenths } })
+    }
+    :remove_equipment => next.retain((other, _) => other != id)
+    :add_service(service) => machine.add_service(service)
+    :record_reading(day, shown) => { _ = machine.read(day, shown) }
+    :replace_meter(day, last, first) => machine.replace_meter(day, last, first)
+    :complete(service, day, shown) => machine.complete(service, day, shown)
+  }
+
+  next
+}
+
+fn Machine.has_service(self, name: Str) -> Bool { @services.any(service => service.name == name) }
+
+fn Machine.add_service(edit self, service: NewService) fails Problem {
+  if @has_service(service.name) { fail :duplicate_service }
+  if service.days is none and service.tenths is none { fail :no_limit }
+  if service.tenths is not none and @dials.is_empty() { fail :no_meter }
+  if not service.includes.all(name => @has_service(name)) { fail :unknown_service }
+  @services.push(service)
+}
+
+// Whether doing `done` resets `name`.
+pub fn Machine.resets(self, done: Str, name: Str) -> Bool {
+  done == name
+    or @services.any(
+      major => major.name == done and major.includes.any(minor => @resets(minor, name))
+    )
+}
+
+// The running time at each reading, over all of the meters.
+pub fn timeline(dials: [Dial]) -> List<Point> {
+  var points = List<Point>()
+  for dial in dials {
+    carried = (points.last()?.tenths else dial.fitted.tenths) - dial.fitted.tenths
+    var seen: List<Point> = [dial.fitted]
+    seen += dial.readings.sorted_by(point => (point.day, point.tenths))
+    if dial.removed is some(last) { seen.push(last) }
+    points += seen.map(point => Point { ..point, tenths: point.tenths + carried })
+  }
+
+  points
+}
+
+fn first_fault(points: [Point]) -> Problem? {
+  for at, point in points {
+    if points[..at].any(past => point.tenths < past.tenths) { return :meter_went_back }
+    if points[..at].any(past => point.tenths - past.tenths > (point.day - past.day + 1) * 240) {
+      return :meter_too_fast
+    }
+  }
+
+  none
+}
+
+// Tries each meter that was in place on the day, newest first. Returns the running time.
+fn Machine.read(edit self, day: Int, shown: Int) -> Int fails Problem {
+  if @dials.is_empty() { fail :no_meter }
+  if day < @since { fail :before_start }
+
+  var faults = List<Problem>()
+  for at in reverse 0..@dials.size {
+    if not @dials[at].fitted.day <= day <= (@dials[at].removed?.day else day) { continue }
+    var tried = copy @dials
+    tried[at].readings.push(Point { day, tenths: shown })
+    if first_fault(timeline(tried)) is some(fault) {
+      faults.push(fault)
+      continue
+    }
+
+    @dials = tried
+    first = @dials[at].fitted.tenths
+    return (timeline(@dials[..at]).last()?.tenths else first) + shown - first
+  }
+
+  fail if faults.has(:meter_too_fast) { Problem.meter_too_fast } else { Problem.meter_went_back }
+}
+
+fn Machine.replace_meter(edit self, day: Int, last: Int, first: Int) fails Problem {
+  if @dials.is_empty() { fail :no_meter }
+  if day < @since { fail :before_start }
+  if timeline(@dials).any(point => point.day > day) { fail :late_replacement }
+  @dials[@dials.size - 1].removed = Point { day, tenths: last }
+  @dials.push(Dial { fitted: Point { day, tenths: first } })
+  if first_fault(timeline(@dials)) is some(fault) { fail fault }
+}
+
+fn Machine.complete(edit self, service: Str, day: Int, shown: Int?) fails Problem {
+  if not @has_service(service) { fail :unknown_service }
+  if day < @since { fail :before_start }
+  if shown is none
+      and @services.any(each => @resets(service, each.name) and each.tenths is not none) {
+    fail :reading_needed
+  }
+
+  total = if shown is some(tenths) { @read(day, tenths) } else { 0 }
+  @jobs.push(Done { service, day, total })
+}
