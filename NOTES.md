@@ -30,5 +30,6 @@ SPEC.md is silent on these. Each gives the answer that the library follows today
 - Readings and jobs may be entered late. A replacement can't be dated before the meter's latest reading.
 - A reading on the day of a replacement is taken as the new meter's if it could be, and otherwise as the old one's.
 - A job joins the first visit that its window allows. The proposed day is the first due day of the visit's services, or the nearest day after it that suits all of its jobs.
+- Overdue work is listed in the order that its windows closed, which may not be the order of its due days.
 - An overdue service is never listed as covered, and doesn't cover any other.
 - Names are compared exactly, and can't be blank. An equipment id is unique across all branches.

@@ -2,7 +2,10 @@
 // order, and many of them are wrong.
 
 import random
+import ../core/due { Cause, Due }
+import ../core/plan { Plan, Undated }
 import ../core/problem { Problem }
+import ../core/visits { Job, Visit }
 import ../duelist { NewService, Register }
 import ./plain_fleet { Call, Fleet, Machine, after_call, timeline }
 
@@ -79,6 +82,77 @@ fn expect_running_times(register: Register, fleet: Fleet) {
   }
 }
 
+// Expects each service to be listed once, with the days that its own records give.
+fn expect_services(plan: Plan, fleet: Fleet, today: Int, recent_days: Int) {
+  planned = plan.visits.flat_map(visit => visit.jobs + visit.covered)
+  expect plan.overdue.size + planned.size + plan.undated.size
+    == fleet.values().sum(machine => machine.services.size)
+  for equipment, machine in fleet {
+    for service in machine.services {
+      (day, cause) = machine.due(service, today, recent_days) else {
+        expect plan.undated.has(Undated {
+          branch: machine.branch,
+          equipment,
+          service: service.name,
+        })
+
+        continue
+      }
+
+      expected = Job {
+        branch: machine.branch,
+        equipment,
+        service: service.name,
+        includes: names.sorted()
+          .filter(name => name != service.name and machine.resets(service.name, name)),
+        counts_from: machine.last_done(service.name, today).day,
+        due: Due {
+          day,
+          cause,
+          earliest: day - service.early_days,
+          latest: day + service.grace_days,
+        },
+      }
+
+      listed = if expected.due.latest < today { plan.overdue } else { planned }
+      expect listed.any(job => Job { ..job, includes: job.includes.sorted() } == expected)
+    }
+  }
+}
+
+fn is_covered(job: Job, visit: Visit) -> Bool {
+  visit.jobs.any(major => major.equipment == job.equipment and major.includes.has(job.service))
+}
+
+fn expect_visits(visits: [Visit], today: Int) {
+  for at, visit in visits {
+    served = visit.jobs + visit.covered
+    expect served.all(job => job.branch == visit.branch)
+    expect served.filter(job => is_covered(job, visit)) == visit.covered
+
+    // It offers just the days that suit its work, and proposes the nearest to the first due day.
+    expect visit.earliest == visit.jobs.map(job => max(job.due.earliest, today)).max()
+    expect visit.latest == served.map(job => job.due.latest).min()
+    expect visit.day == served.map(job => max(job.due.day, visit.earliest)).min()
+    expect visit.day <= visit.latest
+
+    // Nothing is left for a later visit that this one could take.
+    for later in visits[at + 1..].filter(other => other.branch == visit.branch) {
+      expect later.jobs.all(job => job.due.earliest > visit.latest and not is_covered(job, visit))
+      expect later.covered.all(
+        job => job.due.earliest > visit.latest and not is_covered(job, visit)
+      )
+    }
+  }
+}
+
+fn expect_plan(plan: Plan, fleet: Fleet, today: Int, recent_days: Int) {
+  expect_services(plan, fleet, today, recent_days)
+  expect_visits(plan.visits, today)
+  expect plan.overdue.map(job => job.due.latest).is_sorted()
+  expect plan.visits.map(visit => (visit.day, visit.branch)).is_sorted()
+}
+
 // Names what's awkward about a call that `machine` is about to accept.
 fn awkward_case(machine: Machine, call: Call) -> Str? {
   match call {
@@ -112,6 +186,15 @@ fn compare_run(seed: Int) -> Set<Text> {
     }
 
     expect_running_times(register, fleet)
+    today = now + pick(edit rng, [0, 0, -1, -10, 20])
+    recent_days = pick(edit rng, [1, 5, 30])
+    plan = register.plan(today, recent_days)
+    expect_plan(plan, fleet, today, recent_days)
+    for visit in plan.visits {
+      if not visit.covered.is_empty() { met.add("covered") }
+      if visit.jobs.any(job => job.equipment != visit.jobs[0].equipment) { met.add("shared visit") }
+      for job in visit.jobs { met.add(job.due.cause.name) }
+    }
   }
 
   met
@@ -128,5 +211,10 @@ test "the drawn calls reach the awkward cases, and each refusal that depends on 
   var met = Set<Text>()
   for seed in 0..20 { met.add_all(compare_run(seed)) }
   expect Problem.all.filter(problem => not met.has(problem.name)) == [:out_of_range, :blank_name]
-  for case in ["several included", "old meter", "either meter", "late job"] { expect met.has(case) }
+  expect Cause.all.all(cause => met.has(cause.name))
+  for case in [
+    "several included", "old meter", "either meter", "late job", "covered", "shared visit",
+  ] {
+    expect met.has(case)
+  }
 }

@@ -1,6 +1,7 @@
 // A slow, plain register for fleet.tests to compare with. It shares no logic with the real one: it
 // keeps what was entered, meter by meter, and works out the rest whenever it's asked.
 
+import ../core/due { Cause }
 import ../core/problem { Problem }
 import ../duelist { NewService }
 
@@ -138,4 +139,54 @@ fn Machine.complete(edit self, service: Str, day: Int, shown: Int?) fails Proble
 
   total = if shown is some(tenths) { @read(day, tenths) } else { 0 }
   @jobs.push(Done { service, day, total })
+}
+
+// The day and the running time that a service counts from.
+pub fn Machine.last_done(self, name: Str, today: Int) -> Point {
+  var points: List<Point> = [Point { day: @since, tenths: timeline(@dials).first()?.tenths else 0 }]
+  for job in @jobs {
+    if job.day <= today and @resets(job.service, name) {
+      points.push(Point { day: job.day, tenths: job.total })
+    }
+  }
+
+  points.sorted_by(point => (-point.day, -point.tenths))[0]
+}
+
+// The earlier of a service's limits. Days come first in a tie.
+pub fn Machine.due(self, service: NewService, today: Int, recent_days: Int) -> (Int, Cause)? {
+  last = @last_done(service.name, today)
+  known = timeline(@dials).filter(point => point.day <= today)
+  var limits = List<(Int, Cause)>()
+  if service.days is some(days) { limits.push((last.day + days, :days)) }
+  if service.tenths is some(tenths)
+      and hours_limit(known, last.tenths + tenths, recent_days) is some(limit) {
+    limits.push(limit)
+  }
+
+  limits.sorted_by(limit => limit.0).first()
+}
+
+fn hours_limit(known: [Point], target: Int, recent_days: Int) -> (Int, Cause)? {
+  if known.find_where(point => point.tenths >= target) is some(at) {
+    return (day_reached(known[at - 1], known[at], target), :hours)
+  }
+
+  latest = try known.last()
+  from = known.last_where(point => latest.day - point.day >= recent_days) else known[0]
+  if from.day == latest.day or from.tenths == latest.tenths { return none }
+  (day_reached(from, latest, target), :projected_hours)
+}
+
+// Steps forward at the rate between two points, in long strides and then in shorter ones.
+fn day_reached(from: Point, to: Point, target: Int) -> Int {
+  var short = -1
+  for stride in [1000, 30, 1] {
+    while (short + stride) * (to.tenths - from.tenths)
+        < (target - from.tenths) * (to.day - from.day) {
+      short += stride
+    }
+  }
+
+  from.day + short + 1
 }
