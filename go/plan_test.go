@@ -35,6 +35,73 @@ func TestEveryPartOfAPlanArrives(t *testing.T) {
 	}
 }
 
+func TestEveryPartOfAServiceArrives(t *testing.T) {
+	r := emptyRegister(t)
+	must(t,
+		r.AddMeteredEquipment("gen", "Leeds", start, 0),
+		r.AddService("gen", Service{Name: "belt", Days: 10}),
+		r.AddService("gen", Service{Name: "oil", Days: 20}),
+		r.AddService("gen", Service{Name: " Ölfilter\x00", Days: 30}),
+		r.AddService("gen", Service{
+			Name: "annual", Days: 70_000, EarlyDays: 60, GraceDays: 400, Includes: []string{"oil", " Ölfilter\x00"},
+		}),
+		r.CompleteWithReading("gen", "annual", start+5, 0))
+	got, err := r.Plan(start+80_000, 30)
+	must(t, err)
+
+	done := start + 5
+	want := []Job{
+		{"Leeds", "gen", "belt", nil, start, start + 10, ByDays, start + 10, start + 10},
+		{"Leeds", "gen", "oil", nil, done, done + 20, ByDays, done + 20, done + 20},
+		{"Leeds", "gen", " Ölfilter\x00", nil, done, done + 30, ByDays, done + 30, done + 30},
+		{"Leeds", "gen", "annual", []string{"oil", " Ölfilter\x00"}, done, done + 70_000, ByDays, done + 69_940, done + 70_400},
+	}
+	if !reflect.DeepEqual(got, Plan{Overdue: want}) {
+		t.Errorf("got  %+v\nwant %+v", got, want)
+	}
+}
+
+func TestTodayAndTheRecentDaysArrive(t *testing.T) {
+	r := withGenerator(t)
+	must(t, r.RecordReading("gen", start+10, 100*Hour), r.RecordReading("gen", start+20, 150*Hour))
+	for _, c := range []struct {
+		today      Day
+		recentDays int
+		want       Day
+	}{
+		{start + 20, 10, start + 60},
+		{start + 20, 11, start + 100},
+		{start + 19, 10, start + 180},
+	} {
+		plan, err := r.Plan(c.today, c.recentDays)
+		must(t, err)
+		if got := plan.Visits[0].Day; got != c.want {
+			t.Errorf("%+v: got %v", c, got)
+		}
+	}
+}
+
+func TestRemovingAMachineLeavesTheOthers(t *testing.T) {
+	r := withGenerator(t)
+	want, err := r.Plan(start, 30)
+	must(t, err,
+		r.AddEquipment("door", "Leeds", start),
+		r.AddService("door", Service{Name: "check", Days: 7}),
+		r.RemoveEquipment("door"))
+	if got, err := r.Plan(start, 30); err != nil || len(got.Visits) != 2 || !reflect.DeepEqual(got, want) {
+		t.Errorf("got  %+v and %v\nwant %+v", got, err, want)
+	}
+}
+
+func TestPlansDoNotPileUpInTheLibrary(t *testing.T) {
+	r := withGenerator(t)
+	r.state.heap.limit = r.state.heap.size + 1<<20
+	for range 10_000 {
+		_, err := r.Plan(start, 30)
+		must(t, err)
+	}
+}
+
 func TestAnEmptyPlanAndARefusedOne(t *testing.T) {
 	r := emptyRegister(t)
 	if _, err := r.Plan(start, 0); !errors.Is(err, ErrOutOfRange) {

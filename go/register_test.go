@@ -3,6 +3,7 @@ package duelist
 import (
 	"errors"
 	"math"
+	"strings"
 	"testing"
 	"time"
 )
@@ -47,6 +48,15 @@ func TestHoursSurviveANewMeter(t *testing.T) {
 	expectRunningTime(t, r, 1605)
 }
 
+func TestANewMeterStartsOnItsDay(t *testing.T) {
+	r := withGenerator(t)
+	must(t,
+		r.ReplaceMeter("gen", start+10, 150*Hour, 0),
+		r.RecordReading("gen", start+10, 149*Hour),
+		r.RecordReading("gen", start+10, 1*Hour))
+	expectRunningTime(t, r, 151*Hour)
+}
+
 func TestEachRefusalHasItsErrorAndKeepsTheRegister(t *testing.T) {
 	r := withGenerator(t)
 	must(t, r.RecordReading("gen", start+10, 150*Hour), r.AddEquipment("door", "Leeds", start))
@@ -77,6 +87,43 @@ func TestEachRefusalHasItsErrorAndKeepsTheRegister(t *testing.T) {
 		}
 	}
 	expectRunningTime(t, r, 150*Hour)
+}
+
+// Invalid text that reached the library would cost the caller its whole register.
+func TestEveryNameIsCheckedForUTF8(t *testing.T) {
+	const bad = "\xff"
+	r := withGenerator(t)
+	_, runningTime := r.RunningTime(bad)
+	for i, err := range []error{
+		r.AddEquipment(bad, "York", start),
+		r.AddMeteredEquipment("lift", bad, start, 0),
+		r.RemoveEquipment(bad),
+		r.AddService(bad, Service{Name: "belt", Days: 1}),
+		r.AddService("gen", Service{Name: bad, Days: 1}),
+		r.AddService("gen", Service{Name: "belt", Days: 1, Includes: []string{"oil", bad}}),
+		r.RecordReading(bad, start, 0),
+		r.ReplaceMeter(bad, start, 0, 0),
+		r.Complete(bad, "oil", start),
+		r.CompleteWithReading("gen", bad, start, 0),
+		runningTime,
+	} {
+		if !errors.Is(err, ErrNotUTF8) {
+			t.Errorf("case %d: got %v", i, err)
+		}
+	}
+	expectRunningTime(t, r, 100*Hour)
+}
+
+func TestRunningOutOfMemoryClosesJustThatRegister(t *testing.T) {
+	r, other := withGenerator(t), withGenerator(t)
+	r.state.heap.limit = r.state.heap.size
+	if err := r.AddEquipment(strings.Repeat("x", 1<<20), "York", start); !errors.Is(err, ErrStopped) {
+		t.Errorf("got %v", err)
+	}
+	if _, err := r.Plan(start, 30); !errors.Is(err, ErrClosed) {
+		t.Errorf("got %v", err)
+	}
+	expectRunningTime(t, other, 100*Hour)
 }
 
 func TestAClosedRegisterRefusesCalls(t *testing.T) {
