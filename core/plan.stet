@@ -28,12 +28,11 @@ pub fn make_plan(fleet: Map<Text, Equipment>, today: Day, recent_days: Period) -
   // Each of the fleet's services is listed just once, and nothing else is.
   claim every job: Job {
     result.overdue.count_of(job) + times_in(result.visits, job)
-      == if is_next_job(job, fleet, today, recent_days) { 1 } else { 0 }
+      == once_if(is_next_job(job, fleet, today, recent_days))
   }
 
   claim every item: Undated {
-    result.undated.count_of(item)
-      == if has_no_date(item, fleet, today, recent_days) { 1 } else { 0 }
+    result.undated.count_of(item) == once_if(has_no_date(item, fleet, today, recent_days))
   }
 
   (jobs, undated) = list_jobs(fleet, today, recent_days)
@@ -44,6 +43,10 @@ pub fn make_plan(fleet: Map<Text, Equipment>, today: Day, recent_days: Period) -
     visits: visit_branches(jobs.filter(job => job.due.latest >= today), today),
     undated,
   }
+}
+
+spec fn once_if(condition: Bool) -> Int {
+  if condition { 1 } else { 0 }
 }
 
 // This fixes every field, so a service has at most one such job.
@@ -114,33 +117,25 @@ fn list_jobs(
     }
   }
 
-  // Every job is a real service's, so it can't cover one that it wouldn't reset.
+  // No job is repeated. Each is a real service's, so it can't cover one that it wouldn't reset.
   claim every job: Job {
-    result.0.count_of(job) == if is_next_job(job, fleet, today, recent_days) { 1 } else { 0 }
+    result.0.count_of(job) == once_if(is_next_job(job, fleet, today, recent_days))
   }
 
   claim every item: Undated {
-    result.1.count_of(item) == if has_no_date(item, fleet, today, recent_days) { 1 } else { 0 }
+    result.1.count_of(item) == once_if(has_no_date(item, fleet, today, recent_days))
   }
 
   var jobs = List<Job>(), undated = List<Undated>()
   for id, unit in fleet {
     invariant every job: Job {
       jobs.count_of(job)
-        == if not _rest.has(job.equipment) and is_next_job(job, fleet, today, recent_days) {
-          1
-        } else {
-          0
-        }
+        == once_if(not _rest.has(job.equipment) and is_next_job(job, fleet, today, recent_days))
     }
 
     invariant every item: Undated {
       undated.count_of(item)
-        == if not _rest.has(item.equipment) and has_no_date(item, fleet, today, recent_days) {
-          1
-        } else {
-          0
-        }
+        == once_if(not _rest.has(item.equipment) and has_no_date(item, fleet, today, recent_days))
     }
 
     spec earlier_jobs = jobs
@@ -148,30 +143,35 @@ fn list_jobs(
     for name, _ in unit.services {
       invariant every job: Job {
         jobs.count_of(job)
-          == if job.equipment == id
+          == earlier_jobs.count_of(job) + once_if(
+            job.equipment == id
               and not _rest.has(job.service)
-              and is_next_job(job, fleet, today, recent_days) {
-                1
-              } else {
-                earlier_jobs.count_of(job)
-              }
+              and is_next_job(job, fleet, today, recent_days)
+          )
       }
 
       invariant every item: Undated {
         undated.count_of(item)
-          == if item.equipment == id
+          == earlier_undated.count_of(item) + once_if(
+            item.equipment == id
               and not _rest.has(item.service)
-              and has_no_date(item, fleet, today, recent_days) {
-                1
-              } else {
-                earlier_undated.count_of(item)
-              }
+              and has_no_date(item, fleet, today, recent_days)
+          )
       }
 
       if next_job(id, unit, name, today, recent_days) is some(job) {
         jobs.push(job)
       } else {
         undated.push(Undated { branch: unit.branch, equipment: id, service: name })
+      }
+    }
+  }
+
+  // This names the job that the first claim says there is.
+  prove every id, unit in fleet {
+    every name, _ in unit.services {
+      if next_job(id, unit, name, today, recent_days) is some(job) {
+        jobs.count_of(job) == 1 and jobs.has(job)
       }
     }
   }

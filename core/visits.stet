@@ -91,6 +91,7 @@ fn take_visit(branch: Str, edit waiting: List<Job>, today: Day) -> Visit {
     invariant jobs.size + covered.size + left.size == at
     invariant jobs.size > 0 or every seen in waiting[..at] { seen.due.earliest > latest }
 
+    // Each job so far is in just one of the three lists.
     invariant every each: Job {
       jobs.count_of(each) + covered.count_of(each) + left.count_of(each)
         == waiting[..at].count_of(each)
