@@ -97,3 +97,15 @@ test "numbers out of range are refused" {
   expect register.add_service("gen", NewService { ..belt, early_days: amount }) fails :out_of_range
   expect register.add_service("gen", NewService { ..belt, grace_days: amount }) fails :out_of_range
 }
+
+// The claims take their ranges from the same types as the code, so this pins those down.
+test "the ends of each range are accepted" {
+  var register = Register.new()
+  register.add_equipment("gen", "Leeds", -719_528, 1_000_000_000)
+  longest = NewService { ..oil(), days: 3_652_424, tenths: 1_000_000_000, early_days: 3_652_424 }
+  register.add_service("gen", longest)
+  register.add_service("gen", NewService { ..oil(), name: "belt", days: 1, tenths: 1 })
+  register.replace_meter("gen", 2_932_896, 1_000_000_000, 0)
+  expect register.record_reading("gen", 2_932_896, 1) fails :meter_too_fast
+  expect register.plan(2_932_896, each(1, 3_652_424)).visits.map(visit => visit.day) == [2_932_896]
+}
