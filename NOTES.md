@@ -9,6 +9,7 @@ SPEC.md is silent on these. Each gives the answer that the library follows today
 - **May a major service reset a minor one before the minor one's window opens?** Yes, since completing it resets all that it includes. The minor one is then listed as covered, and isn't a job of that visit. It's never covered after its window has closed.
 - **What does "nearby" mean?** Near in time, at one branch. The maps stay in the Go program, so a visit never spans two branches.
 - **What is "recent use"?** The average over a number of days that the caller chooses, counted back from the latest reading.
+- **Should one wrong reading be removable?** Not today: the equipment has to be removed and entered again. The library has no clock, so it accepts a reading with a mistyped future year. Plans ignore that reading, but true ones that are higher, and replacements, are refused until it's gone.
 
 ## Rules that must always hold
 1. A service falls due at whichever limit comes first, days or running hours.

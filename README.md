@@ -69,25 +69,36 @@ func main() {
 A bank with 20,000 machines and two years of weekly readings loads in about 2 seconds, is planned in under 0.2, and takes about 170 MB. Planning grows with the square of one branch's size, and takes 3 seconds if all of those machines are at one branch.
 
 ## What's proved
-These hold for every input to the Stet library.
+These hold for every input to the Stet library. The proofs start at the calls in duelist.stet, so they don't cover the Go package.
 
-- A service is due on the earlier of its two limits' days. Once a reading shows that its hours are used up, it's due no later than that reading, and it's never due before the day that it was last done. The exact day that's estimated for the hours, and the choice of recent readings, are only tested.
-- Completing a service resets it and all that it includes, at any depth, and resets nothing else.
-- Replacing a meter keeps all the hours up to its last reading, and accumulated hours never go down from one reading to the next. Which meter a late reading belongs to is only tested.
+What the register keeps:
+- A machine, a service, a reading, a replacement and a job are each accepted exactly when they're valid, and kept as they were entered. For a service, that means its limits, its window and every service that it includes. Which error a refusal gives, and the ends of each number's range, are only tested.
+- A call changes no machine but the one that it names. Only removing a machine loses a service, a job or a reading.
+- Completing a service resets it and all that it includes, at any depth, and resets nothing else. A service counts from its latest job up to the plan's day, in whatever order the jobs were entered.
+- Replacing a meter keeps all the hours up to its last reading. A reading, even a late one, is counted on the newest meter of its day that could have shown it. Between any two readings, accumulated hours never go down, or rise by more than 24 a day, counting both days.
+- A refused call changes nothing, and no call with valid text panics.
+
+What a plan says:
+- A service is due on the earlier of its two limits' days. The day for its hours is exactly the one that steady use gives, from the readings that NOTES.md describes. Once a reading shows that its hours are used up, it's due no later than that reading, and it's never due before the day that it was last done.
 - Every day that a visit offers is today or later, and is inside the window of each of its jobs, which are all at its branch. A covered service is included in one of those jobs, and its window hasn't closed by then, though it may not have opened.
-- Every service is in the plan, as overdue, in a visit or undated. It's overdue exactly when its window has closed.
-- A refused call changes nothing, and no call with valid text panics. The Go package refuses invalid UTF-8. Running out of memory still ends a call, and closes the register.
+- Every service is in the plan just once, as overdue, in a visit or undated, and nothing else is. It's overdue exactly when its window has closed.
 
 ## What's only tested
-- That valid records are accepted, and which error an invalid one gets. The whole register is compared with a plain model of one generator.
+- Which error an invalid record gets, and that the cause is days when both limits fall on one day.
+- Which visit a job joins, that a service is covered whenever a job of its visit includes it, that a visit offers every day that would suit it, the day that it proposes, and the order of the lists.
 - That a branch gets the fewest visits possible, which is compared with trying every choice of days.
-- That no service is listed twice, the day that's proposed within a visit's range, and the order of the lists.
 - The Go package and the caller, including several goroutines at once.
+
+The whole register is also compared with a plain one after each of a long run of calls, on four machines at two branches. Those include late, future and refused records, and removals.
+
+## What's checked at run time
+- The Go package refuses a name that isn't valid UTF-8, and any call on a closed register.
+- Running out of memory ends the call with `ErrStopped`, and closes that register.
 
 ## Files
 | | |
 |-|-|
 | duelist.stet | The calls that Go sees, and the checks on their input |
 | core/ | Meters, projection, resets, due days, visits and the plan, each with its tests |
-| tests/ | The comparison with a model |
+| tests/ | The comparisons with plain models, of one generator and of a fleet |
 | go/ | The Go package, the caller and their tests, which test/hosts.sh runs |
