@@ -36,10 +36,27 @@ pub fn crossing(meter: Meter, target: Int, today: Day, recent_days: Period) -> C
   claim every to, last in meter.readings {
     every since, first in meter.readings {
       if is_recent_use(meter.readings, since, to, today, recent_days) and last.total < target {
+        next = meter.readings[min(since + 1, to)]
         if result is some(found) {
-          first.day < last.day and is_first_day_at(target, found.day, first, last)
+          first.day < last.day
+            and will_reach(target, found.day, first, next, last, recent_days)
+            and not will_reach(target, found.day - 1, first, next, last, recent_days)
         } else {
-          first.day == last.day or not has_reached(target, 2_932_896, first, last)  // 9999-12-31
+          first.day == last.day
+            or not will_reach(target, 2_932_896, first, next, last, recent_days)  // 9999-12-31
+        }
+      }
+    }
+  }
+
+  // Hours that were read within the recent days are never spread over a longer time, so an idle
+  // past can't put a service off.
+  claim if result is some(found) and found.is_projected {
+    every to, last in meter.readings {
+      every reading in meter.readings[..to] {
+        if is_latest(meter.readings, to, today) and last.day - reading.day < recent_days {
+          (found.day - 1 - last.day) * (last.total - reading.total)
+            < (target - last.total) * recent_days
         }
       }
     }
@@ -68,6 +85,10 @@ pub fn crossing(meter: Meter, target: Int, today: Day, recent_days: Period) -> C
   Crossing { day: try Day.of(day_at_rate(from, latest, target)), is_projected: true }
 }
 
+spec fn is_latest(readings: [Reading], to: Int, today: Int) -> Bool {
+  every at, reading in readings { (at <= to) == (reading.day <= today) }
+}
+
 // Whether `to` is the latest reading by `today`, and `since` is the newest one that's at least
 // `recent_days` older, or else the first.
 spec fn is_recent_use(
@@ -78,10 +99,28 @@ spec fn is_recent_use(
   recent_days: Int,
 ) -> Bool {
   last = readings.get(to) else return false
-  every at, reading in readings {
-    (at <= to) == (reading.day <= today)
-      and (at == 0 or (at <= since) == (last.day - reading.day >= recent_days))
+  is_latest(readings, to, today) and every at, reading in readings {
+    at == 0 or (at <= since) == (last.day - reading.day >= recent_days)
   }
+}
+
+// Whether the average use of the `recent_days` before `last` would reach `target` by `day`. Those
+// days began between the readings `first` and `next`, unless the records are younger than that.
+spec fn will_reach(
+  target: Int,
+  day: Int,
+  first: Reading,
+  next: Reading,
+  last: Reading,
+  recent_days: Int,
+) -> Bool {
+  began = last.day - recent_days
+  if began < first.day { return has_reached(target, day, first, last) }
+
+  // Hours are multiplied by `gap`, so that those at the beginning are a whole number.
+  gap = next.day - first.day
+  at_beginning = first.total * (next.day - began) + next.total * (began - first.day)
+  (day - last.day) * (last.total * gap - at_beginning) >= (target - last.total) * gap * recent_days
 }
 
 // Whether steady use, at the rate between two readings, has reached `target` by `day`.

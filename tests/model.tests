@@ -53,16 +53,21 @@ fn day_of_hours(points: [Point], target: Int) -> Int? {
   }
 
   latest = points[points.size - 1]
-  var from = points[0]
-  for point in points {
-    if latest.day - point.day >= recent_days { from = point }
+  began = latest.day - recent_days
+
+  // It counts in parts of a tenth, so that the hours on the day `began` are a whole number.
+  var from = points[0], parts = 1
+  for at in 1..points.size {
+    (before, after) = (points[at - 1], points[at])
+    if before.day <= began < after.day {
+      parts = after.day - before.day
+      total = before.total * parts + (after.total - before.total) * (began - before.day)
+      from = Point { day: began, total }
+    }
   }
 
-  if from.day < latest.day and from.total < latest.total {
-    walk(from, latest, target)
-  } else {
-    none
-  }
+  to = Point { ..latest, total: latest.total * parts }
+  if from.day < to.day and from.total < to.total { walk(from, to, target * parts) } else { none }
 }
 
 fn day_due(level: Level, last: Point, points: [Point]) -> Int? {

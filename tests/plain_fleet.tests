@@ -173,9 +173,25 @@ fn hours_limit(known: [Point], target: Int, recent_days: Int) -> (Int, Cause)? {
   }
 
   latest = try known.last()
-  from = known.last_where(point => latest.day - point.day >= recent_days) else known[0]
-  if from.day == latest.day or from.tenths == latest.tenths { return none }
-  (day_reached(from, latest, target), :projected_hours)
+  began = max(latest.day - recent_days, known[0].day)
+  if began == latest.day { return none }
+
+  // It counts in parts of a tenth, so that each day between two readings has an equal share.
+  var from = known[0], parts = 1
+  if known.find_last_where(point => latest.day - point.day >= recent_days) is some(at) {
+    parts = known[at + 1].day - known[at].day
+    from = Point { day: known[at].day, tenths: known[at].tenths * parts }
+    while from.day < began {
+      from = Point {
+        day: from.day + 1,
+        tenths: from.tenths + known[at + 1].tenths - known[at].tenths,
+      }
+    }
+  }
+
+  to = Point { ..latest, tenths: latest.tenths * parts }
+  if from.tenths == to.tenths { return none }
+  (day_reached(from, to, target * parts), :projected_hours)
 }
 
 // Steps forward at the rate between two points, in long strides and then in shorter ones.
