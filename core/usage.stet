@@ -76,13 +76,63 @@ pub fn crossing(meter: Meter, target: Int, today: Day, recent_days: Period) -> C
     return Crossing { day, is_projected: false }
   }
 
-  // The rate is measured from the newest reading that's `recent_days` older than the latest, or
-  // from the first if none is that old.
+  // The recent days began after the newest reading that's `recent_days` older than the latest, or
+  // at the first if none is that old.
   latest = readings[known - 1]
   old_enough = readings.partition_point(reading => reading.day <= latest.day - recent_days)
-  from = readings[max(old_enough - 1, 0)]
-  if from.day == latest.day or from.total == latest.total { return none }
-  Crossing { day: try Day.of(day_at_rate(from, latest, target)), is_projected: true }
+  from = max(old_enough - 1, 0)
+  if readings[from].day == latest.day or readings[from].total == latest.total { return none }
+  day = try project(target, readings[from], readings[from + 1], latest, recent_days)
+  Crossing { day, is_projected: true }
+}
+
+// Returns the day on which the average use of the `recent_days` before `last` reaches `target`, or
+// none if that's past the calendar's end. `first` and `next` are as for will_reach.
+fn project(target: Int, first: Reading, next: Reading, last: Reading, recent_days: Period) -> Day? {
+  require first.day <= next.day <= last.day, first.day < last.day, last.day - next.day < recent_days
+  require first.total <= next.total <= last.total,
+    first.total < last.total < target <= 2_000_000_000
+
+  claim if result is some(day) {
+    day > last.day
+      and will_reach(target, day, first, next, last, recent_days)
+      and not will_reach(target, day - 1, first, next, last, recent_days)
+  } else {
+    not will_reach(target, 2_932_896, first, next, last, recent_days)
+  }
+
+  claim if result is some(day) {
+    oldest = if last.day - first.day < recent_days { first } else { next }
+    (day - 1 - last.day) * (last.total - oldest.total) < (target - last.total) * recent_days
+  }
+
+  began = last.day - recent_days
+  if began < first.day { return Day.of(day_at_rate(first, last, target)) }
+
+  // The recent days get their share of the hours between `first` and `next`. Their use is
+  // multiplied by `gap`, so that the share needs no rounding.
+  gap = next.day - first.day
+  used = (next.total - first.total) * (next.day - began) + (last.total - next.total) * gap
+  needed = i128(target - last.total) * gap * recent_days
+  prove every day: Int {
+    will_reach(target, day, first, next, last, recent_days) == ((day - last.day) * used >= needed)
+  }
+
+  days = (needed + used - 1) / used
+  prove (days - 1) * used < needed <= days * used
+  prove every day: Int {
+    ((day - last.day) * used >= needed) == (day >= last.day + days)
+  }
+
+  prove every day: Int {
+    will_reach(target, day, first, next, last, recent_days) == (day >= last.day + days)
+  }
+
+  prove (last.total - next.total) * gap <= used
+  prove if began == first.day { (last.total - first.total) * gap == used }
+  prove (days - 1) * (last.total - next.total) * gap <= (days - 1) * used
+  prove (days - 1) * (last.total - next.total) < (target - last.total) * recent_days
+  Day.of(try Int.of(last.day + days))
 }
 
 spec fn is_latest(readings: [Reading], to: Int, today: Int) -> Bool {

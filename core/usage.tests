@@ -16,7 +16,12 @@ test "a projection is the first day on which steady use reaches the target" {
 test "only recent use sets the rate" {
   meter = meter_with([(100, 100), (101, 110), (130, 1600)])
   expect crossing(meter, 2100, 130, 30) == projected(140)
-  expect crossing(meter, 2100, 130, 31) == projected(171)
+  expect crossing(meter, 2100, 130, 31) == projected(141)
+  expect crossing(meter, 2100, 130, each(130, 131)) == projected(171)
+}
+
+test "a rate of less than a tenth in the recent days isn't rounded" {
+  expect crossing(meter_with([(100, 1)]), 3, 100, 30) == projected(300)
 }
 
 test "the rate carries across a replaced meter" {

@@ -70,7 +70,7 @@ func TestTodayAndTheRecentDaysArrive(t *testing.T) {
 		want       Day
 	}{
 		{start + 20, 10, start + 60},
-		{start + 20, 11, start + 100},
+		{start + 20, 11, start + 64},
 		{start + 19, 10, start + 180},
 	} {
 		plan, err := r.Plan(c.today, c.recentDays)
