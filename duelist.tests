@@ -48,6 +48,18 @@ test "a busy summer doesn't make a machine overdue that has stood still since" {
   expect plan.visits.map(visit => visit.day) == [379]
 }
 
+test "work isn't overdue before a machine that never stops could have run its hours" {
+  var register = Register.new()
+  register.add_equipment("aircon", "York", 0, 0)
+  register.add_service("aircon", NewService { ..oil(), name: "belt", days: none, tenths: 10_000 })
+
+  // It was read at 8:00, and at 17:00 on the next day. The other 967 hours take over 40 days.
+  register.record_reading("aircon", 1, 330)
+  plan = register.plan(32, 30)
+  expect plan.overdue.is_empty()
+  expect plan.visits.map(visit => visit.day) == [42]
+}
+
 test "a major service resets each of the services that it names, and no other" {
   var register = with_generator()
   register.add_service("gen", NewService { ..oil(), name: "filter" })
