@@ -62,6 +62,16 @@ pub fn crossing(meter: Meter, target: Int, today: Day, recent_days: Period) -> C
     }
   }
 
+  // A projection leaves time to run the hours that any reading has left, with the same day's
+  // allowance that a reading gets. So it never calls work due that can't be yet.
+  claim if result is some(found) and found.is_projected {
+    every reading in meter.readings {
+      if reading.day <= today {
+        target - reading.total <= (found.day - reading.day + 1) * 240
+      }
+    }
+  }
+
   readings = meter.readings
   known = readings.partition_point(reading => reading.day <= today)
   if known == 0 { return none }
