@@ -22,7 +22,7 @@ SPEC.md is silent on these. Each gives the answer that the library follows today
 ## Other rules
 - A service is due on the day that its limit is reached. If both limits fall on one day, the cause is given as days.
 - Hours that ran out between two readings are dated as if use was steady between them.
-- If the recent days began between two readings, they get a steady share of the hours between those. If the records are younger, the rate is measured from the first reading. A meter that nobody reads is taken to keep running, so work can be overdue on a projection alone.
+- If the recent days began between two readings, they get a steady share of the hours between those. If the records are younger, the rate is measured from the first reading. It's never taken as more than 24 hours a day. A meter that nobody reads is taken to keep running, so work can be overdue on a projection alone.
 - There's no projection if the meter didn't move in that time, if all readings are from one day, or if the day would be past the year 9999.
 - A plan ignores readings and jobs dated after its `today`, so a mistyped year can't hide a service. `RunningTime` counts them all.
 - Until it's first done, a service counts from the day that the equipment's records start, even if it was added later. Earlier records are refused.

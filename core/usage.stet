@@ -1,7 +1,7 @@
 // Works out from a meter's readings when its accumulated hours reach a target.
 
 import ./meter { Meter, Reading }
-import ./units { Day, Period }
+import ./units { Day, Period, tenths_per_day }
 
 // `is_projected` says that no reading has shown the target yet.
 pub data Crossing { day: Day, is_projected: Bool }
@@ -32,18 +32,17 @@ pub fn crossing(meter: Meter, target: Int, today: Day, recent_days: Period) -> C
     }
   }
 
-  // Those that are left are projected from recent use, and have no date only if that gives none.
+  // Those that are left are projected from recent use, at no more than 24 hours a day. The day is
+  // the first that both allow, and there's none only if no day of the calendar will do.
   claim every to, last in meter.readings {
     every since, first in meter.readings {
       if is_recent_use(meter.readings, since, to, today, recent_days) and last.total < target {
         next = meter.readings[min(since + 1, to)]
-        if result is some(found) {
-          first.day < last.day
-            and will_reach(target, found.day, first, next, last, recent_days)
-            and not will_reach(target, found.day - 1, first, next, last, recent_days)
-        } else {
-          first.day == last.day
-            or not will_reach(target, 2_932_896, first, next, last, recent_days)  // 9999-12-31
+        every day: Day {
+          (result is some(found) and found.day <= day)
+            == (first.day < last.day
+              and will_reach(target, day, first, next, last, recent_days)
+              and target - last.total <= (day - last.day) * 240)
         }
       }
     }
@@ -92,8 +91,18 @@ pub fn crossing(meter: Meter, target: Int, today: Day, recent_days: Period) -> C
   old_enough = readings.partition_point(reading => reading.day <= latest.day - recent_days)
   from = max(old_enough - 1, 0)
   if readings[from].day == latest.day or readings[from].total == latest.total { return none }
-  day = try project(target, readings[from], readings[from + 1], latest, recent_days)
-  Crossing { day, is_projected: true }
+  at_average = try project(target, readings[from], readings[from + 1], latest, recent_days)
+
+  // Readings have no time of day, so their average may be more than a machine can keep up.
+  without_stopping = latest.day + (target - latest.total).ceil_div(tenths_per_day)
+  prove every reading in readings[..known] {
+    if latest.day - reading.day < recent_days {
+      (without_stopping - 1 - latest.day) * (latest.total - reading.total)
+        < (target - latest.total) * recent_days
+    }
+  }
+
+  Crossing { day: try Day.of(max(at_average, without_stopping)), is_projected: true }
 }
 
 // Returns the day on which the average use of the `recent_days` before `last` reaches `target`, or
@@ -103,12 +112,9 @@ fn project(target: Int, first: Reading, next: Reading, last: Reading, recent_day
   require first.total <= next.total <= last.total,
     first.total < last.total < target <= 2_000_000_000
 
-  claim if result is some(day) {
-    day > last.day
-      and will_reach(target, day, first, next, last, recent_days)
-      and not will_reach(target, day - 1, first, next, last, recent_days)
-  } else {
-    not will_reach(target, 2_932_896, first, next, last, recent_days)
+  claim every day: Day {
+    (result is some(found) and found <= day)
+      == will_reach(target, day, first, next, last, recent_days)
   }
 
   claim if result is some(day) {

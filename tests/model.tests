@@ -67,7 +67,9 @@ fn day_of_hours(points: [Point], target: Int) -> Int? {
   }
 
   to = Point { ..latest, total: latest.total * parts }
-  if from.day < to.day and from.total < to.total { walk(from, to, target * parts) } else { none }
+  if from.day == to.day or from.total == to.total { return none }
+  never_stopping = Point { day: latest.day + 1, total: latest.total + 240 }
+  max(walk(from, to, target * parts), walk(latest, never_stopping, target))
 }
 
 fn day_due(level: Level, last: Point, points: [Point]) -> Int? {

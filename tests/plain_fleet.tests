@@ -191,7 +191,9 @@ fn hours_limit(known: [Point], target: Int, recent_days: Int) -> (Int, Cause)? {
 
   to = Point { ..latest, tenths: latest.tenths * parts }
   if from.tenths == to.tenths { return none }
-  (day_reached(from, to, target * parts), :projected_hours)
+  never_stopping = Point { day: latest.day + 1, tenths: latest.tenths + 240 }
+  day = max(day_reached(from, to, target * parts), day_reached(latest, never_stopping, target))
+  (day, :projected_hours)
 }
 
 // Steps forward at the rate between two points, in long strides and then in shorter ones.
