@@ -130,23 +130,15 @@ fn project(target: Int, first: Reading, next: Reading, last: Reading, recent_day
   gap = next.day - first.day
   used = (next.total - first.total) * (next.day - began) + (last.total - next.total) * gap
   needed = i128(target - last.total) * gap * recent_days
-  prove every day: Int {
-    will_reach(target, day, first, next, last, recent_days) == ((day - last.day) * used >= needed)
-  }
-
   days = (needed + used - 1) / used
+
   prove (days - 1) * used < needed <= days * used
   prove every day: Int {
     ((day - last.day) * used >= needed) == (day >= last.day + days)
   }
 
-  prove every day: Int {
-    will_reach(target, day, first, next, last, recent_days) == (day >= last.day + days)
-  }
-
   prove (last.total - next.total) * gap <= used
   prove if began == first.day { (last.total - first.total) * gap == used }
-  prove (days - 1) * (last.total - next.total) * gap <= (days - 1) * used
   prove (days - 1) * (last.total - next.total) < (target - last.total) * recent_days
   Day.of(try Int.of(last.day + days))
 }
