@@ -9,6 +9,7 @@ SPEC.md is silent on these. Each gives the answer that the library follows today
 - **May a major service reset a minor one before the minor one's window opens?** Yes, since completing it resets all that it includes. The minor one is then listed as covered, and isn't a job of that visit. It's never covered after its window has closed.
 - **What does "nearby" mean?** Near in time, at one branch. The maps stay in the Go program, so a visit never spans two branches.
 - **What is "recent use"?** The average over a number of days that the caller chooses, counted back from the latest reading.
+- **Should the caller say which meter a reading came from?** Not today: one on the day of a replacement is taken as the new meter's if it could be, and otherwise as the old one's. That's always right for records given in the order that they happened. But if a meter showing 20 hours is replaced by one at 0, and that morning's job is entered afterwards, the machine gains 20 false hours. The service then falls due 20 hours late, and true readings under 20 are refused. Entering that replacement twice adds 20 hours too. Any other guess would be wrong for records in their true order, so the alternative is a meter's number in each call.
 - **Should one wrong reading be removable?** Not today: the equipment has to be removed and entered again. The library has no clock, so it accepts a reading with a mistyped future year. Plans ignore that reading, but true ones that are higher, and replacements, are refused until it's gone.
 
 ## Rules that must always hold
@@ -29,7 +30,6 @@ SPEC.md is silent on these. Each gives the answer that the library follows today
 - A reading is refused if the meter would have run backwards, or more than 24 hours a day between it and any other reading, counting both the first day and the last.
 - A refused reading that could have come at several points in its day is reported as too fast if it would be at any of them.
 - Readings and jobs may be entered late. A replacement can't be dated before the meter's latest reading.
-- A reading on the day of a replacement is taken as the new meter's if it could be, and otherwise as the old one's.
 - A job joins the first visit that its window allows. The proposed day is the first due day of the visit's services, or the nearest day after it that suits all of its jobs.
 - Overdue work is listed in the order that its windows closed, which may not be the order of its due days.
 - An overdue service is never listed as covered, and doesn't cover any other.

@@ -122,7 +122,8 @@ export fn Register.record_reading(edit self, id: Str, day: Int, shown: Int) fail
   _ = unit.record_reading(checked_day(day), checked_tenths(shown))
 }
 
-// Records that a meter was taken out showing `last_shown`, for one that shows `first_shown`.
+// Records that a meter was taken out showing `last_shown`, for one that shows `first_shown`. From
+// then on, a reading of that day is taken as the new meter's if it could be.
 export fn Register.replace_meter(edit self, id: Str, day: Int, last_shown: Int, first_shown: Int)
     fails Problem {
   claim if fails { identical(self, old self) }

@@ -1,3 +1,5 @@
+import ./core/due { Cause }
+
 fn oil() -> NewService {
   NewService { name: "oil", days: 180, tenths: 2500, early_days: 14, grace_days: 0, includes: [] }
 }
@@ -58,6 +60,21 @@ test "work isn't overdue before a machine that never stops could have run its ho
   plan = register.plan(32, 30)
   expect plan.overdue.is_empty()
   expect plan.visits.map(visit => visit.day) == [42]
+}
+
+test "a replacement day's records count exactly in their true order, however alike the meters are" {
+  old_shown = each(0, 5, 200, 240, 480)
+  new_shown = each(0, 5, 200)
+  var register = with_generator()
+  register.complete("gen", "oil", 10, old_shown)
+  register.replace_meter("gen", 10, old_shown, 0)
+  register.record_reading("gen", 10, new_shown)
+  expect register.running_time("gen") == old_shown + new_shown
+
+  register.record_reading("gen", 99, 2499)
+  register.record_reading("gen", 100, 2500)
+  expect register.plan(100, 30).visits[0].jobs.map(job => (job.due.day, job.due.cause))
+    == [(100, Cause.hours)]
 }
 
 test "a major service resets each of the services that it names, and no other" {
