@@ -67,7 +67,7 @@ func main() {
 - A plan has only the next occurrence of each service, however far off. Take the visits that you need, and plan again as jobs are completed.
 - NOTES.md has the rules that SPEC.md leaves open, such as when work counts as overdue.
 
-A bank with 20,000 machines and two years of weekly readings loads in about 2 seconds, is planned in under 0.2, and takes about 170 MB. Planning grows with the square of one branch's size, and takes 3 seconds if all of those machines are at one branch.
+A bank with 20,000 machines and two years of weekly readings loads in about 2 seconds, is planned in under 0.2, and takes about 170 MB. Planning grows with the square of one branch's size. A branch of 2,000 machines takes about 0.05 seconds, and one of 20,000 takes from 2 to 10, depending on how its due days fall.
 
 ## What's proved
 These hold for every input to the Stet library. The proofs start at the calls in duelist.stet, so they don't cover the Go package.
