@@ -3,14 +3,6 @@
 ## Open questions
 SPEC.md is silent on these. Each gives the answer that the library follows today.
 
-- **What is a job's allowed window?** Each service gives its own: so many days before its due day, and so many days of grace after it. Grace is counted in days even when running hours set the due day.
-- **When is work overdue?** Once its window has closed. A job that's past its due day but within its grace is still planned into a visit.
-- **Does overdue work join a visit?** No, since any day would be outside its window. It's listed by itself, for the team to dispatch.
-- **May a major service reset a minor one before the minor one's window opens?** Yes, since completing it resets all that it includes. The minor one is then listed as covered, and isn't a job of that visit. That holds even when it's grouping that brings the major one forward. It's never covered after its window has closed.
-- **What does "nearby" mean?** Near in time, at one branch. The maps stay in the Go program, so a visit never spans two branches.
-- **What is "recent use"?** The average over a number of days that the caller chooses, counted back from the latest reading.
-- **Should the caller say which meter a reading came from?** Not today: one on the day of a replacement is taken as the new meter's if it could be, and otherwise as the old one's. That's always right for records given in the order that they happened. But if a meter showing 20 hours is replaced by one at 0, and that morning's job is entered afterwards, the machine gains 20 false hours. The service then falls due 20 hours late, and true readings under 20 are refused. Entering that replacement twice adds 20 hours too. Any other guess would be wrong for records in their true order, so the alternative is a meter's number in each call.
-- **Should one wrong record be removable, or a future one refused?** Not today: the equipment has to be removed and entered again. The library has no clock, so it accepts a reading, a replacement or a job with a mistyped future year. Plans ignore that record until its day comes, and then count it, so a job resets a service that wasn't done. Meanwhile a future reading makes it refuse replacements, and true readings that are higher, along with their jobs. The alternative is to pass today's date with each record.
 - **May a window open before the service was last done?** Yes, if its early days are as long as the time until it's next due, as with 14 days for 250 hours on a machine that never stops. A job that was finished today can then be listed again in a visit for today. The alternative is to open the window no sooner than the next day.
 
 ## Rules that must always hold
@@ -22,6 +14,14 @@ SPEC.md is silent on these. Each gives the answer that the library follows today
 6. A record that's refused changes nothing.
 
 ## Other rules
+- Each service gives its own window: so many days before its due day, and so many days of grace after it. Grace is counted in days even when running hours set the due day.
+- Work is overdue once its window has closed. A job that's past its due day but within its grace is still planned into a visit.
+- Overdue work joins no visit. It's listed by itself, for the team to dispatch.
+- A major service may reset a minor one before the minor one's window opens, even when it's grouping that brings the major one forward, within its own window. The minor one is then listed as covered, and isn't a job of that visit. It's never covered after its window has closed.
+- "Nearby" means near in time, at one branch. A visit never spans two branches.
+- "Recent use" is the average over a number of days that the caller chooses, counted back from the latest reading.
+- Calls don't say which meter a reading came from. One on the day of a replacement is taken as the new meter's if it could be, and otherwise as the old one's. README.md gives the safe order, and what can go wrong in another.
+- A wrong record can't be removed by itself. It's corrected by removing the machine and entering it again.
 - A service is due on the day that its limit is reached. If both limits fall on one day, the cause is given as days.
 - Hours that ran out between two readings are dated as if use was steady between them.
 - If the recent days began between two readings, they get a steady share of the hours between those. If the records are younger, the rate is measured from the first reading. It's never taken as more than 24 hours a day. A meter that nobody reads is taken to keep running, so work can be overdue on a projection alone.

@@ -62,7 +62,7 @@ func main() {
 ```
 
 - The register is in memory, and has no clock. Your program keeps the records, and loads them when it starts, oldest first.
-- On the day that a meter is replaced, give the old meter's readings and jobs first, then the replacement, just once, and then the new meter's. Otherwise a meter that had run very little can be mistaken for the new one.
+- On the day that a meter is replaced, give the old meter's readings and jobs first, then the replacement, just once, and then the new meter's. Otherwise a meter that had run very little can be mistaken for the new one. If one showing 20 hours is replaced by one at 0, and that morning's job is entered afterwards, the machine gains 20 false hours. The service then falls due 20 hours late, and true readings under 20 are refused.
 - To correct a record, change an interval or move a machine, remove the equipment and enter it again.
 - A plan has only the next occurrence of each service, however far off. Take the visits that you need, and plan again as jobs are completed.
 - NOTES.md has the rules that SPEC.md leaves open, such as when work counts as overdue.
