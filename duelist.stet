@@ -25,7 +25,8 @@ pub data NewService {
   includes: List<Text>,
 }
 
-pub type Register { fleet: Map<Text, Equipment> }
+// `today` is the last date that the caller gave, if it has given one.
+pub type Register { fleet: Map<Text, Equipment>, today: Day? }
   // These also cover any call that's added later.
   claim every method {
     if fails { identical(self, old self) }
@@ -33,11 +34,21 @@ pub type Register { fleet: Map<Text, Equipment> }
   claim every method except [remove_equipment] {
     every id, before in old @fleet { @fleet.get(id) is some(unit) and unit.has_all_of(before) }
   }
+  claim every method except [set_today] { @today == old @today }
 
 export fn Register.new() -> Register {
-  claim result.fleet.is_empty()
+  claim result.fleet.is_empty() and result.today is none
 
-  Register { fleet: Map() }
+  Register { fleet: Map(), today: none }
+}
+
+// Gives the register today's date, which may be earlier or later than the one that it had.
+export fn Register.set_today(edit self, today: Int) fails Problem {
+  claim fails == (Day.of(today) is none)
+  claim if succeeds { @today == today }
+  claim identical(@fleet, old @fleet)
+
+  @today = checked_day(today)
 }
 
 // Adds a machine whose services all count from the day `since`. `shown` is what its hour meter

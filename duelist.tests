@@ -143,6 +143,7 @@ test "numbers out of range are refused" {
   expect register.record_reading("gen", day, 0) fails :out_of_range
   expect register.replace_meter("gen", 1, 0, amount) fails :out_of_range
   expect register.complete("gen", "oil", 1, amount) fails :out_of_range
+  expect register.set_today(day) fails :out_of_range
   expect register.plan(day, 30) fails :out_of_range
   expect register.plan(0, 0) fails :out_of_range
 
@@ -156,6 +157,8 @@ test "numbers out of range are refused" {
 // The claims take their ranges from the same types as the code, so this pins those down.
 test "the ends of each range are accepted" {
   var register = Register.new()
+  register.set_today(-719_528)
+  register.set_today(2_932_896)
   register.add_equipment("gen", "Leeds", -719_528, 1_000_000_000)
   longest = NewService { ..oil(), days: 3_652_424, tenths: 1_000_000_000, early_days: 3_652_424 }
   register.add_service("gen", longest)

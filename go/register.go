@@ -56,6 +56,19 @@ func (r *Register) Close() {
 	r.free()
 }
 
+// SetToday gives the register today's date. It may be given again, later or earlier, and the last
+// one counts. It changes no record that's already in.
+func (r *Register) SetToday(today Day) error {
+	var result outcome
+	err := r.call(nil, func(s *C.state) C.duelist_TryStatus {
+		return C.duelist_try_Register_set_today(&s.heap, &s.value, C.int64_t(today), &result)
+	})
+	if err == nil && result.kind != C.duelist_NothingOrProblem_ok {
+		err = errorFor(C.edit_problem(result))
+	}
+	return err
+}
+
 // AddEquipment adds a machine that has no hour meter. Its services count from the day since.
 func (r *Register) AddEquipment(id, branch string, since Day) error {
 	return r.addEquipment(id, branch, since, C.duelist_IntOrNone{})

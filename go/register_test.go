@@ -63,6 +63,7 @@ func TestEachRefusalHasItsErrorAndKeepsTheRegister(t *testing.T) {
 	_, noMeter := r.RunningTime("door")
 
 	for i, c := range []struct{ got, want error }{
+		{r.SetToday(math.MaxInt64), ErrOutOfRange},
 		{r.RecordReading("gen", math.MaxInt64, 0), ErrOutOfRange},
 		{r.AddService("gen", Service{Name: "belt", Days: -1}), ErrOutOfRange},
 		{r.AddEquipment("", "", start), ErrBlankName},
