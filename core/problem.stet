@@ -13,4 +13,5 @@ pub table Problem     | message: Str {
   meter_went_back     | "the meter would have run backwards"
   meter_too_fast      | "the meter would have run more than 24 hours a day"
   late_replacement    | "the meter already has a reading from after the replacement"
+  future_record       | "the record is dated after today"
 }

@@ -30,6 +30,7 @@ var (
 	ErrMeterWentBack      = refusal(C.duelist_Problem_meter_went_back)
 	ErrMeterTooFast       = refusal(C.duelist_Problem_meter_too_fast)
 	ErrLateReplacement    = refusal(C.duelist_Problem_late_replacement)
+	ErrFutureRecord       = refusal(C.duelist_Problem_future_record)
 	ErrNotUTF8            = errors.New("a name isn't valid UTF-8")
 	ErrClosed             = errors.New("the register is closed")
 )

@@ -57,6 +57,26 @@ func TestANewMeterStartsOnItsDay(t *testing.T) {
 	expectRunningTime(t, r, 151*Hour)
 }
 
+func TestAFutureRecordIsRefusedUntilItsDay(t *testing.T) {
+	r := withGenerator(t)
+	must(t, r.SetToday(start+17), r.AddService("gen", Service{Name: "battery", Days: 90}))
+	for i, err := range []error{
+		r.RecordReading("gen", start+375, 110*Hour),
+		r.Complete("gen", "battery", start+375),
+		r.CompleteWithReading("gen", "oil", start+375, 110*Hour),
+		r.ReplaceMeter("gen", start+18, 118*Hour, 0),
+	} {
+		if !errors.Is(err, ErrFutureRecord) {
+			t.Errorf("case %d: got %v", i, err)
+		}
+	}
+	must(t,
+		r.RecordReading("gen", start+17, 117*Hour),
+		r.SetToday(start+18),
+		r.ReplaceMeter("gen", start+18, 118*Hour, 0))
+	expectRunningTime(t, r, 118*Hour)
+}
+
 func TestEachRefusalHasItsErrorAndKeepsTheRegister(t *testing.T) {
 	r := withGenerator(t)
 	must(t, r.RecordReading("gen", start+10, 150*Hour), r.AddEquipment("door", "Leeds", start))
