@@ -35,6 +35,14 @@ pub type Register { fleet: Map<Text, Equipment>, today: Day? }
     every id, before in old @fleet { @fleet.get(id) is some(unit) and unit.has_all_of(before) }
   }
   claim every method except [set_today] { @today == old @today }
+  // While it has a date, no machine gains a reading, a replacement or a job from after it.
+  claim every method {
+    every id, before in old @fleet {
+      if @today is some(today) and @fleet.get(id) is some(unit) {
+        unit.has_nothing_new_after(today, before)
+      }
+    }
+  }
 
 export fn Register.new() -> Register {
   claim result.fleet.is_empty() and result.today is none
@@ -117,7 +125,8 @@ export fn Register.add_service(edit self, id: Str, service: NewService) fails Pr
 export fn Register.record_reading(edit self, id: Str, day: Int, shown: Int) fails Problem {
   claim if fails { identical(self, old self) }
   claim @differs_only_in(id, old self)
-  claim succeeds == ((old @fleet).get(id) is some(unit) and can_read(unit, day, shown))
+  claim succeeds
+    == ((old @fleet).get(id) is some(unit) and @has_come(day) and can_read(unit, day, shown))
 
   // The meter gains just this reading, and no service is reset.
   claim if succeeds { @fleet[id].differs_only_in_meter((old @fleet)[id]) }
@@ -145,6 +154,7 @@ export fn Register.replace_meter(edit self, id: Str, day: Int, last_shown: Int, 
       and Day.of(day) is not none
       and Tenths.of(last_shown) is not none
       and Tenths.of(first_shown) is not none
+      and @has_come(day)
       and meter.fits(meter.readings.size, day, last_shown))
 
   // The old meter's hours are kept, up to its last reading, and no service is reset.
@@ -169,7 +179,10 @@ export fn Register.replace_meter(edit self, id: Str, day: Int, last_shown: Int, 
 export fn Register.complete(edit self, id: Str, service: Str, day: Int, shown: Int?) fails Problem {
   claim if fails { identical(self, old self) }
   claim @differs_only_in(id, old self)
-  claim succeeds == ((old @fleet).get(id) is some(unit) and can_complete(unit, service, day, shown))
+  claim succeeds
+    == ((old @fleet).get(id) is some(unit)
+      and @has_come(day)
+      and can_complete(unit, service, day, shown))
   claim if succeeds {
     @fleet[id].has_gained_job(service, day, shown, (old @fleet)[id])
   }
@@ -224,6 +237,11 @@ spec fn Register.differs_only_in(self, id: Str, before: Register) -> Bool {
   every other: Text {
     other == id or identical(@fleet.get(other), before.fleet.get(other))
   }
+}
+
+// A register that was never given a date takes any day to have come.
+spec fn Register.has_come(self, day: Int) -> Bool {
+  if @today is some(today) { day <= today } else { true }
 }
 
 spec fn can_add(entered: NewService, unit: Equipment) -> Bool {

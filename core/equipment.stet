@@ -57,6 +57,20 @@ pub spec fn Equipment.has_all_of(self, before: Equipment) -> Bool {
     and every reading in was.readings { meter.readings.has(reading) }
 }
 
+// Whether `before` already had each job, reading and replacement that's dated after `day`.
+pub spec fn Equipment.has_nothing_new_after(self, day: Int, before: Equipment) -> Bool {
+  had_jobs = every name, service in @services {
+    every reset in service.resets {
+      reset.day <= day or (before.services.get(name) is some(was) and was.resets.has(reset))
+    }
+  }
+
+  meter = @meter else return had_jobs
+  had_jobs and every reading in meter.readings {
+    reading.day <= day or (before.meter is some(was) and was.readings.has(reading))
+  }
+}
+
 // Whether everything but the service `name` is just as it was.
 pub spec fn Equipment.differs_only_in(self, name: Str, before: Equipment) -> Bool {
   @branch == before.branch

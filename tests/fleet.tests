@@ -168,12 +168,22 @@ fn awkward_case(machine: Machine, call: Call) -> Str? {
 // Makes the same calls on both registers. Returns the refusals and awkward cases that came up.
 fn compare_run(seed: Int) -> Set<Text> {
   var rng = random.new(seed), register = Register.new(), fleet = Fleet(), met = Set<Text>()
+
+  // Half of the runs never give a date. The others give one before each call, from some step on.
+  first_dated_step = rng.below(300)
+  var date: Int? = none
   for step in 0..150 {
     now = step / 3 - 10
+    if step >= first_dated_step {
+      given = now + pick(edit rng, [0, 0, 0, -1, 2, 3])
+      register.set_today(given)
+      date = given
+    }
+
     id = pick(edit rng, ids)
     call = draw_call(edit rng, fleet.get(id), now)
     {
-      next = after_call(fleet, id, call)
+      next = after_call(fleet, date, id, call)
       expect make_call(edit register, id, call) succeeds
       if fleet.get(id) is some(machine) and awkward_case(machine, call) is some(case) {
         met.add(case)

@@ -31,8 +31,9 @@ pub type Call =
 
 pub type Fleet = Map<Text, Machine>
 
-// Returns the fleet after a call on the machine `id`. Numbers and names are taken to be in range.
-pub fn after_call(fleet: Fleet, id: Str, call: Call) -> Fleet fails Problem {
+// Returns the fleet after a call on the machine `id`. `date` is the last that the register was
+// given. Numbers and names are taken to be in range.
+pub fn after_call(fleet: Fleet, date: Int?, id: Str, call: Call) -> Fleet fails Problem {
   var next = copy fleet
   if call is :add_equipment(branch, since, _) {
     if fleet.has(id) { fail :duplicate_equipment }
@@ -40,6 +41,10 @@ pub fn after_call(fleet: Fleet, id: Str, call: Call) -> Fleet fails Problem {
   }
 
   edit machine = next.get(id) else fail :unknown_equipment
+  if call is :record_reading(day, _) | :replace_meter(day, _, _) | :complete(_, day, _) {
+    if day > (date else day) { fail :future_record }
+  }
+
   match call {
     :add_equipment(_, day, shown) => if shown is some(tenths) {
       machine.dials.push(Dial { fitted: Point { day, tenths } })
