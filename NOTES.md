@@ -12,6 +12,7 @@ SPEC.md is silent on these. Each gives the answer that the library follows today
 4. Grouping never moves a job outside its allowed window.
 5. No service drops off the list: each is overdue, in one visit to its own branch, or shown as having no date yet.
 6. A record that's refused changes nothing.
+7. While the register has a date, it accepts no reading, replacement or job dated after it.
 
 ## Other rules
 - Each service gives its own window: so many days before its due day, and so many days of grace after it. Grace is counted in days even when running hours set the due day.
@@ -26,7 +27,10 @@ SPEC.md is silent on these. Each gives the answer that the library follows today
 - Hours that ran out between two readings are dated as if use was steady between them.
 - If the recent days began between two readings, they get a steady share of the hours between those. If the records are younger, the rate is measured from the first reading. It's never taken as more than 24 hours a day. A meter that nobody reads is taken to keep running, so work can be overdue on a projection alone.
 - There's no projection if the meter didn't move in that time, if all readings are from one day, or if the day would be past the year 9999.
-- A plan ignores readings and jobs dated after its `today`, so a mistyped year doesn't put a service off before then. `RunningTime` counts them all.
+- The register's date is the last one given, later or earlier. One out of range is refused. A register that was never given a date accepts future records.
+- Giving a date changes no record that's already in. Equipment may start on a future day, and a plan may be made for any day.
+- A future record has an error of its own, which comes after those for an unknown machine and a number out of range, and before all others.
+- A plan ignores readings and jobs dated after its own `today`. `RunningTime` counts them all.
 - Until it's first done, a service counts from the day that the equipment's records start, even if it was added later. Earlier records are refused.
 - A reading is refused if the meter would have run backwards, or more than 24 hours a day between it and any other reading, counting both the first day and the last.
 - A refused reading that could have come at several points in its day is reported as too fast if it would be at any of them.

@@ -50,7 +50,8 @@ export fn Register.new() -> Register {
   Register { fleet: Map(), today: none }
 }
 
-// Gives the register today's date, which may be earlier or later than the one that it had.
+// Gives the register today's date, which may be earlier or later than the one that it had. From
+// then on, it refuses any reading, replacement or job that's dated after it.
 export fn Register.set_today(edit self, today: Int) fails Problem {
   claim fails == (Day.of(today) is none)
   claim if succeeds { @today == today }
@@ -139,7 +140,8 @@ export fn Register.record_reading(edit self, id: Str, day: Int, shown: Int) fail
   }
 
   edit unit = @fleet.get(id) else fail :unknown_equipment
-  _ = unit.record_reading(checked_day(day), checked_tenths(shown))
+  tenths = checked_tenths(shown)
+  _ = unit.record_reading(checked_record_day(day, @today), tenths)
 }
 
 // Records that a meter was taken out showing `last_shown`, for one that shows `first_shown`. From
@@ -171,7 +173,8 @@ export fn Register.replace_meter(edit self, id: Str, day: Int, last_shown: Int, 
   }
 
   edit unit = @fleet.get(id) else fail :unknown_equipment
-  unit.replace_meter(checked_day(day), checked_tenths(last_shown), checked_tenths(first_shown))
+  (last, first) = (checked_tenths(last_shown), checked_tenths(first_shown))
+  unit.replace_meter(checked_record_day(day, @today), last, first)
 }
 
 // Records a finished job, which resets the service and all that it includes. `shown` is the meter's
@@ -198,7 +201,8 @@ export fn Register.complete(edit self, id: Str, service: Str, day: Int, shown: I
   }
 
   edit unit = @fleet.get(id) else fail :unknown_equipment
-  unit.complete(service, checked_day(day), checked_reading(shown))
+  reading = checked_reading(shown)
+  unit.complete(service, checked_record_day(day, @today), reading)
 }
 
 // Returns a machine's running time over all of its meters, as of its latest reading.
@@ -285,6 +289,13 @@ spec fn can_complete(unit: Equipment, done: Str, day: Int, shown: Int?) -> Bool 
 }
 
 fn checked_day(day: Int) -> Day fails Problem { Day.of(day) else fail :out_of_range }
+
+// Check a record's other numbers first, since any that's out of range is reported ahead of this.
+fn checked_record_day(day: Int, today: Day?) -> Day fails Problem {
+  checked = checked_day(day)
+  if today is some(latest) and checked > latest { fail :future_record }
+  checked
+}
 
 fn checked_tenths(tenths: Int) -> Tenths fails Problem { Tenths.of(tenths) else fail :out_of_range }
 

@@ -220,8 +220,7 @@ pub fn Equipment.complete(edit self, name: Str, day: Day, shown: Tenths?) fails 
   }
 }
 
-// Returns the point that `service` counts from. A job that's dated after `today` doesn't count yet,
-// so a mistyped year can't hide a service before then.
+// Returns the point that `service` counts from. A job that's dated after `today` doesn't count yet.
 pub fn Equipment.last_reset(self, service: Service, today: Day) -> Reset {
   claim result == @start or (service.resets.has(result) and result.day <= today)
   claim every reset in service.resets { reset.day > today or not is_later(reset, result) }

@@ -56,8 +56,9 @@ func (r *Register) Close() {
 	r.free()
 }
 
-// SetToday gives the register today's date. It may be given again, later or earlier, and the last
-// one counts. It changes no record that's already in.
+// SetToday gives the register today's date. From then on, a reading, replacement or job that's dated
+// after it is refused with ErrFutureRecord, so give it before any record, and again as days pass.
+// The last date counts, even if it's earlier. It changes no record that's already in.
 func (r *Register) SetToday(today Day) error {
 	var result outcome
 	err := r.call(nil, func(s *C.state) C.duelist_TryStatus {

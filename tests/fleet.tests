@@ -166,15 +166,13 @@ fn awkward_case(machine: Machine, call: Call) -> Str? {
 }
 
 // Makes the same calls on both registers. Returns the refusals and awkward cases that came up.
-fn compare_run(seed: Int) -> Set<Text> {
+// With `gives_dates`, each call after the first 30 follows a new date.
+fn compare_run(seed: Int, gives_dates: Bool) -> Set<Text> {
   var rng = random.new(seed), register = Register.new(), fleet = Fleet(), met = Set<Text>()
-
-  // Half of the runs never give a date. The others give one before each call, from some step on.
-  first_dated_step = rng.below(300)
   var date: Int? = none
   for step in 0..150 {
     now = step / 3 - 10
-    if step >= first_dated_step {
+    if gives_dates and step >= 30 {
       given = now + pick(edit rng, [0, 0, 0, -1, 2, 3])
       register.set_today(given)
       date = given
@@ -215,11 +213,14 @@ fn refusal(edit register: Register, id: Str, call: Call) -> Problem? {
   none
 }
 
-test "a fleet agrees with the plain register" (seed: Int) { _ = compare_run(seed) }
+test "a fleet agrees with the plain register" (seed: Int) { _ = compare_run(seed, false) }
+
+test "a fleet that's given dates agrees with it too" (seed: Int) { _ = compare_run(seed, true) }
 
 test "the drawn calls reach the awkward cases, and each refusal that depends on the records" {
   var met = Set<Text>()
-  for seed in 0..20 { met.add_all(compare_run(seed)) }
+  for seed in 0..20 { met.add_all(compare_run(seed, false)) }
+  met.add_all(compare_run(0, true))
   expect Problem.all.filter(problem => not met.has(problem.name)) == [:out_of_range, :blank_name]
   expect Cause.all.all(cause => met.has(cause.name))
   for case in [
