@@ -44,7 +44,9 @@ func main() {
 
 	const hour = duelist.Hour // Running time is counted in tenths of an hour.
 	start := duelist.Date(2027, 1, 1)
+	today := start + 30
 	err = errors.Join(
+		register.SetToday(today),
 		register.AddMeteredEquipment("generator-1", "Leeds", start, 0),
 		register.AddService("generator-1", duelist.Service{Name: "oil", Days: 180, Running: 250 * hour, EarlyDays: 14}),
 		register.ReplaceMeter("generator-1", start+20, 100*hour, 0),
@@ -53,7 +55,7 @@ func main() {
 		log.Fatal(err)
 	}
 
-	plan, err := register.Plan(start+30, 30) // Today, and how many days count as recent use.
+	plan, err := register.Plan(today, 30) // The last 30 days of readings count as recent use.
 	if err != nil {
 		log.Fatal(err)
 	}

@@ -1,4 +1,5 @@
-// Duereport is a small caller. It gives the library two branches' records, and prints the plan.
+// Duereport is a small caller. It gives the library today's date and two branches' records, and
+// prints the plan.
 //
 //	duereport 2027-01-08
 package main
@@ -40,8 +41,15 @@ func report(out io.Writer, date string) error {
 	}
 	defer register.Close()
 
-	if err := load(register); err != nil {
+	if err := register.SetToday(duelist.DayOf(today)); err != nil {
 		return err
+	}
+	for _, err := range load(register) {
+		if errors.Is(err, duelist.ErrFutureRecord) {
+			fmt.Fprintln(out, "Refused:", err) // Today's plan doesn't depend on it.
+		} else if err != nil {
+			return err
+		}
 	}
 	plan, err := register.Plan(duelist.DayOf(today), recentDays)
 	if err != nil {
@@ -51,11 +59,11 @@ func report(out io.Writer, date string) error {
 	return nil
 }
 
-// load stands in for reading the team's own database.
-func load(r *duelist.Register) error {
+// load stands in for reading the team's own database. It returns each call's error, or nil.
+func load(r *duelist.Register) []error {
 	type service = duelist.Service
 	on := duelist.Date
-	return errors.Join(
+	return []error{
 		r.AddMeteredEquipment("generator-1", "Leeds", on(2026, 2, 10), 0),
 		r.AddService("generator-1", service{Name: "oil", Days: 180, Running: 250 * hour, EarlyDays: 14, GraceDays: 3}),
 		r.AddService("generator-1", service{Name: "annual", Days: 365, EarlyDays: 30, Includes: []string{"oil"}}),
@@ -73,7 +81,8 @@ func load(r *duelist.Register) error {
 		r.RecordReading("aircon-2", on(2026, 12, 30), 8600*hour),
 
 		r.AddMeteredEquipment("generator-2", "York", on(2027, 1, 4), 0),
-		r.AddService("generator-2", service{Name: "belt", Running: 1000 * hour}))
+		r.AddService("generator-2", service{Name: "belt", Running: 1000 * hour}),
+	}
 }
 
 func show(out io.Writer, plan duelist.Plan) {
