@@ -106,6 +106,49 @@ test "a visit offers just the window that the caller gave" {
   expect offered == [(180 - early_days, 180 + grace_days)]
 }
 
+// Shows each visit as its day, and its jobs with their windows.
+fn Register.outline(self, today: Int) -> List<Text> {
+  @plan(today, 30).visits.map(visit => {
+    jobs = visit.jobs.map(job => "{job.service} {job.due.earliest}-{job.due.latest}")
+    "{visit.day}: {jobs.join(", ")}"
+  })
+}
+
+test "a job that's finished today isn't offered again before tomorrow" {
+  var register = with_generator(NewService { ..oil(), days: none })
+  register.complete("gen", "oil", 10, 2400)
+  register.add_door(0, check_every(10))
+  expect register.outline(10) == ["10: check 10-10", "21: oil 11-21"]
+
+  register.remove_equipment("door")
+  register.add_door(0, check_every(11))
+  expect register.outline(10) == ["11: oil 11-21, check 11-11"]
+}
+
+test "a service that a major job reset today isn't offered again before tomorrow" {
+  var register = with_generator()
+  register.add_service("gen", NewService { ..check_every(365), includes: ["oil"] })
+  register.complete("gen", "check", 10, 2400)
+  expect register.outline(10) == ["21: oil 11-21", "375: check 375-375"]
+}
+
+test "a service whose hours run out on the day that it was done is offered that day" {
+  var register =
+    with_generator(NewService { ..oil(), days: none, tenths: 50, early_days: 3, grace_days: 2 })
+  register.complete("gen", "oil", 10, 1000)
+  register.record_reading("gen", 10, 1060)
+  expect register.outline(10) == ["10: oil 10-12"]
+  due = register.plan(10, 30).visits[0].jobs[0].due
+  expect (due.day, due.cause) == (10, :hours)
+}
+
+test "a service that has never been done isn't offered until after its records start" {
+  var register = Register.new()
+  register.add_door(100, NewService { ..check_every(30), early_days: 40 })
+  expect register.outline(95) == ["130: check 101-130"]
+  expect register.plan(95, 30).visits[0].jobs[0].due.day == 130
+}
+
 test "a record that's dated after today is refused until its day comes" {
   var register = with_generator(NewService { ..oil(), days: none, early_days: 0 })
   register.set_today(17)
