@@ -229,6 +229,16 @@ export fn Register.plan(self, today: Int, recent_days: Int) -> Plan fails Proble
     every visit in result.visits { keeps_windows(visit, today) }
   }
 
+  // No job is offered before the day that it counts from, or on it unless it falls due then.
+  claim if succeeds {
+    every visit in result.visits {
+      every job in visit.jobs {
+        job.counts_from < visit.earliest
+          or (job.counts_from == visit.earliest and job.counts_from == job.due.day)
+      }
+    }
+  }
+
   claim if succeeds { result == make_plan(@fleet, today, recent_days) }
 
   make_plan(@fleet, checked_day(today), Period.of(recent_days) else fail :out_of_range)

@@ -27,8 +27,13 @@ pub fn next_due(unit: Equipment, name: Str, today: Day, recent_days: Period) -> 
       and due.day <= (by_hours else due.day)
   }
 
+  // The window has the due day, its days of grace, and its early days after the last reset.
   claim if result is some(due) {
-    due.earliest == due.day - terms.early_days and due.latest == due.day + terms.grace_days
+    every day: Int {
+      (due.earliest <= day <= due.latest)
+        == (due.day - terms.early_days <= day <= due.day + terms.grace_days
+          and (day > last.day or day == due.day))
+    }
   }
 
   // The cause says whether a reading has shown the hours used up.
@@ -50,8 +55,8 @@ pub fn next_due(unit: Equipment, name: Str, today: Day, recent_days: Period) -> 
     }
   }
 
-  // A service is never due before the day on which it was last done.
-  claim if result is some(due) and last.day <= today { due.day >= last.day }
+  // A service is never due before the day that it counts from.
+  claim if result is some(due) { due.day >= last.day }
 
   service = unit.services[name]
   crossing = hours_crossing(unit, name, today, recent_days)

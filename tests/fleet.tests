@@ -99,17 +99,22 @@ fn expect_services(plan: Plan, fleet: Fleet, today: Int, recent_days: Int) {
         continue
       }
 
+      counts_from = machine.last_done(service.name, today).day
       expected = Job {
         branch: machine.branch,
         equipment,
         service: service.name,
         includes: names.sorted()
           .filter(name => name != service.name and machine.resets(service.name, name)),
-        counts_from: machine.last_done(service.name, today).day,
+        counts_from,
         due: Due {
           day,
           cause,
-          earliest: day - service.early_days,
+          earliest: if day == counts_from {
+            day
+          } else {
+            max(day - service.early_days, counts_from + 1)
+          },
           latest: day + service.grace_days,
         },
       }
