@@ -1,9 +1,7 @@
 # Notes
 
 ## Open questions
-SPEC.md is silent on these. Each gives the answer that the library follows today.
-
-- **May a window open before the service was last done?** Yes, if its early days are as long as the time until it's next due, as with 14 days for 250 hours on a machine that never stops. A job that was finished today can then be listed again in a visit for today. The alternative is to open the window no sooner than the next day.
+None.
 
 ## Rules that must always hold
 1. A service falls due at whichever limit comes first, days or running hours.
@@ -13,9 +11,11 @@ SPEC.md is silent on these. Each gives the answer that the library follows today
 5. No service drops off the list: each is overdue, in one visit to its own branch, or shown as having no date yet.
 6. A record that's refused changes nothing.
 7. While the register has a date, it accepts no reading, replacement or job dated after it.
+8. No visit offers a job on or before the day that it counts from, unless it falls due on that day.
 
 ## Other rules
 - Each service gives its own window: so many days before its due day, and so many days of grace after it. Grace is counted in days even when running hours set the due day.
+- A window opens no sooner than the day after the day that its service counts from, whether that's a job of its own, a major job that included it, or the start of the records. If it falls due on that very day, its window opens then.
 - Work is overdue once its window has closed. A job that's past its due day but within its grace is still planned into a visit.
 - Overdue work joins no visit. It's listed by itself, for the team to dispatch.
 - A major service may reset a minor one before the minor one's window opens, even when it's grouping that brings the major one forward, within its own window. The minor one is then listed as covered, and isn't a job of that visit. It's never covered after its window has closed.

@@ -84,7 +84,8 @@ What the register keeps:
 - A refused call changes nothing, and no call with valid text panics.
 
 What a plan says:
-- A service is due on the earlier of its two limits' days. The day for its hours is exactly the one that steady use gives: between the two readings where they ran out, or else at the average of the recent days, as NOTES.md describes. Hours that were read within those days are never spread over a longer time, and a projection never needs more than 24 hours a day. Once a reading shows that its hours are used up, it's due no later than that reading, and it's never due before the day that it was last done.
+- A service is due on the earlier of its two limits' days. The day for its hours is exactly the one that steady use gives: between the two readings where they ran out, or else at the average of the recent days, as NOTES.md describes. Hours that were read within those days are never spread over a longer time, and a projection never needs more than 24 hours a day. Once a reading shows that its hours are used up, it's due no later than that reading, and it's never due before the day that it counts from.
+- A window runs from a service's early days to its days of grace, but opens no sooner than the day after the one that it counts from, unless it falls due on that very day. With that exception, no visit offers a job on or before the day that it counts from.
 - Every day that a visit offers is today or later, and is inside the window of each of its jobs, which are all at its branch. A covered service is included in one of those jobs, and its window hasn't closed by then, though it may not have opened.
 - Every service is in the plan just once, as overdue, in a visit or undated, and nothing else is. It's overdue exactly when its window has closed.
 

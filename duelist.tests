@@ -96,14 +96,14 @@ test "a major service resets each of the services that it names, and no other" {
   expect resets.sorted() == ["annual 100", "belt 0", "filter 100", "oil 100"]
 }
 
-test "a visit offers just the window that the caller gave" {
-  early_days = each(0, 1, 60, 180)
+test "a visit offers just the window that the caller gave, after the day that it counts from" {
+  (early_days, opens) = each((0, 180), (1, 179), (60, 120), (179, 1), (180, 1))
   grace_days = each(0, 7, 3_652_424)
   var register = Register.new()
   register.add_equipment("gen", "Leeds", 0, 0)
   register.add_service("gen", NewService { ..oil(), early_days, grace_days })
   offered = register.plan(0, 30).visits.map(visit => (visit.earliest, visit.latest))
-  expect offered == [(180 - early_days, 180 + grace_days)]
+  expect offered == [(opens, 180 + grace_days)]
 }
 
 // Shows each visit as its day, and its jobs with their windows.

@@ -59,16 +59,18 @@ pub fn next_due(unit: Equipment, name: Str, today: Day, recent_days: Period) -> 
   claim if result is some(due) { due.day >= last.day }
 
   service = unit.services[name]
+  counts_from = unit.last_reset(service, today).day
   crossing = hours_crossing(unit, name, today, recent_days)
   if service.terms.days is some(days) {
-    day = unit.last_reset(service, today).day + days
+    day = counts_from + days
     if crossing is none or crossing is some(found) and day <= found.day {
-      return due_on(day, :days, service)
+      return due_on(day, :days, service, counts_from)
     }
   }
 
   found = try crossing
-  due_on(found.day, if found.is_projected { :projected_hours } else { :hours }, service)
+  cause: Cause = if found.is_projected { :projected_hours } else { :hours }
+  due_on(found.day, cause, service, counts_from)
 }
 
 fn hours_crossing(unit: Equipment, name: Str, today: Day, recent_days: Period) -> usage.Crossing? {
@@ -90,11 +92,8 @@ fn hours_crossing(unit: Equipment, name: Str, today: Day, recent_days: Period) -
   usage.crossing(meter, total + limit, today, recent_days)
 }
 
-fn due_on(day: DueDay, cause: Cause, service: Service) -> Due {
-  Due {
-    day,
-    cause,
-    earliest: day - service.terms.early_days,
-    latest: day + service.terms.grace_days,
-  }
+fn due_on(day: DueDay, cause: Cause, service: Service, counts_from: Day) -> Due {
+  // Work that was just done isn't offered again that day, unless its hours ran out again.
+  opens = max(day - service.terms.early_days, counts_from + 1)
+  Due { day, cause, earliest: min(opens, day), latest: day + service.terms.grace_days }
 }

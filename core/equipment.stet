@@ -20,6 +20,8 @@ pub type Equipment {
   pub readonly meter: Meter?,
   pub readonly services: Map<Text, Service>,
 }
+  // No reading is from before the records start.
+  claim if @meter is some(meter) { meter.readings[0].day == @start.day }
   // Running hours always count from a reading that the meter has.
   claim if @meter is some(meter) { was_read(meter, @start) }
   claim every _, service in @services {

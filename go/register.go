@@ -32,7 +32,7 @@ type Service struct {
 	Name      string
 	Days      int      // The limit in days, or 0 for none.
 	Running   Tenths   // The limit in running time, or 0 for none.
-	EarlyDays int      // How long before its due day it may be done.
+	EarlyDays int      // How long before its due day it may be done, from the day after its last reset.
 	GraceDays int      // How long after its due day it may be done.
 	Includes  []string // The smaller services that it resets, which have to be added first.
 }
