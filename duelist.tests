@@ -86,6 +86,32 @@ test "a replacement day's records count exactly in their true order, however ali
     == [(100, Cause.hours)]
 }
 
+test "a replacement that's entered again is refused, and adds no hours" {
+  var register = with_generator()
+  register.replace_meter("gen", 30, 200, 0)
+  expect register.replace_meter("gen", 30, 200, 0) fails :repeated_replacement
+  expect register.running_time("gen") == 200
+
+  register.replace_meter("gen", 30, 5, 0)
+  register.record_reading("gen", 37, 10)
+  expect register.replace_meter("gen", 30, 200, 0) fails :repeated_replacement
+  expect register.running_time("gen") == 215
+
+  register.set_today(29)
+  expect register.replace_meter("gen", 30, 200, 0) fails :future_record
+}
+
+test "a replacement isn't a repeat on another machine, or on one that's entered afresh" {
+  var register = with_generator()
+  register.replace_meter("gen", 30, 200, 0)
+  register.add_equipment("spare", "Leeds", 0, 0)
+  expect register.replace_meter("spare", 30, 200, 0) succeeds
+
+  register.remove_equipment("gen")
+  register.add_equipment("gen", "Leeds", 0, 0)
+  expect register.replace_meter("gen", 30, 200, 0) succeeds
+}
+
 test "a major service resets each of the services that it names, and no other" {
   var register = with_generator()
   register.add_service("gen", NewService { ..oil(), name: "filter" })

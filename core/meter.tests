@@ -97,3 +97,27 @@ test "a replacement that can't be true is refused" {
   expect meter.replace(10, 5841, 0) fails :meter_too_fast
   expect meter.totals() == [5000, 5600]
 }
+
+test "a repeat is reported as one, whatever else is wrong with it and whatever came between" {
+  // Entered again, these would add hours, change nothing, run backwards and run too fast.
+  (last_shown, first_shown) = each((200, 0), (200, 200), (200, 5000), (5000, 0))
+  var meter = Meter.new(0, 0)
+  meter.replace(30, last_shown, first_shown)
+  (day, shown) = each((20, 100 + last_shown / 2), (30, first_shown), (37, first_shown + 10))
+  _ = meter.record(day, shown)
+  expect meter.replace(30, last_shown, first_shown) fails :repeated_replacement
+}
+
+test "a replacement with another day or either reading changed isn't a repeat" {
+  (day, last_shown, first_shown) = each((31, 200, 0), (30, 201, 0), (30, 200, 1))
+  var meter = Meter.new(0, 0)
+  meter.replace(30, 200, 0)
+  meter.replace(day, last_shown, first_shown)
+  expect meter.latest().total == 200 + last_shown
+}
+
+test "a replacement isn't a repeat of a reading with the same numbers" {
+  var meter = Meter.new(0, 0)
+  _ = meter.record(30, 200)
+  expect meter.replace(30, 200, 200) succeeds
+}

@@ -48,6 +48,15 @@ func TestHoursSurviveANewMeter(t *testing.T) {
 	expectRunningTime(t, r, 1605)
 }
 
+func TestARepeatedReplacementAddsNoHours(t *testing.T) {
+	r := withGenerator(t)
+	must(t, r.ReplaceMeter("gen", start+30, 120*Hour, 100*Hour))
+	if err := r.ReplaceMeter("gen", start+30, 120*Hour, 100*Hour); !errors.Is(err, ErrRepeatedReplacement) {
+		t.Errorf("got %v", err)
+	}
+	expectRunningTime(t, r, 120*Hour)
+}
+
 func TestANewMeterStartsOnItsDay(t *testing.T) {
 	r := withGenerator(t)
 	must(t,
