@@ -70,6 +70,16 @@ fn make_call(edit register: Register, id: Str, call: Call) fails Problem {
   }
 }
 
+// Enters each of the fleet's replacements again, whatever has been recorded since.
+fn expect_repeats_refused(edit register: Register, fleet: Fleet, date: Int?) {
+  for id, machine in fleet {
+    for (day, last, first) in machine.replacements() {
+      problem: Problem = if day > (date else day) { :future_record } else { :repeated_replacement }
+      expect refusal(edit register, id, :replace_meter(day, last, first)) == problem
+    }
+  }
+}
+
 fn expect_running_times(register: Register, fleet: Fleet) {
   for id in ids {
     if not fleet.has(id) {
@@ -198,6 +208,7 @@ fn compare_run(seed: Int, gives_dates: Bool) -> Set<Text> {
       met.add(problem.name)
     }
 
+    expect_repeats_refused(edit register, fleet, date)
     expect_running_times(register, fleet)
     today = now + pick(edit rng, [0, 0, -1, -10, 20])
     recent_days = pick(edit rng, [1, 5, 30])

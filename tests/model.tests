@@ -85,6 +85,7 @@ fn day_due(level: Level, last: Point, points: [Point]) -> Int? {
 test "the register agrees with the model" (steps: List<Step>) {
   var register = generator(), now = Point { day: 0, total: 0 }, shown = 0
   var points: List<Point> = [now], last = List.filled(3, now)
+  var replacements = List<(Int, Int, Int)>()
   for step in steps {
     match step {
       :run(days, used) => {
@@ -99,8 +100,12 @@ test "the register agrees with the model" (steps: List<Step>) {
         register.record_reading("gen", now.day, shown)
         points.push(now)
       }
+      :replace(first) if replacements.has((now.day, shown, Int(first))) => {
+        expect register.replace_meter("gen", now.day, shown, first) fails :repeated_replacement
+      }
       :replace(first) => {
         register.replace_meter("gen", now.day, shown, first)
+        replacements.push((now.day, shown, Int(first)))
         shown = first
       }
       :complete(level) => {

@@ -125,9 +125,22 @@ fn Machine.read(edit self, day: Int, shown: Int) -> Int fails Problem {
   fail if faults.has(:meter_too_fast) { Problem.meter_too_fast } else { Problem.meter_went_back }
 }
 
+// The day and the two readings of each replacement so far.
+pub fn Machine.replacements(self) -> List<(Int, Int, Int)> {
+  var found = List<(Int, Int, Int)>()
+  for at, dial in @dials {
+    if dial.removed is some(last) {
+      found.push((last.day, last.tenths, @dials[at + 1].fitted.tenths))
+    }
+  }
+
+  found
+}
+
 fn Machine.replace_meter(edit self, day: Int, last: Int, first: Int) fails Problem {
   if @dials.is_empty() { fail :no_meter }
   if day < @since { fail :before_start }
+  if @replacements().has((day, last, first)) { fail :repeated_replacement }
   if timeline(@dials).any(point => point.day > day) { fail :late_replacement }
   @dials[@dials.size - 1].removed = Point { day, tenths: last }
   @dials.push(Dial { fitted: Point { day, tenths: first } })
