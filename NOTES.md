@@ -12,6 +12,7 @@ None.
 6. A record that's refused changes nothing.
 7. While the register has a date, it accepts no reading, replacement or job dated after it.
 8. No visit offers a job on or before the day that it counts from, unless it falls due on that day.
+9. Entering a replacement again never changes a machine's hours.
 
 ## Other rules
 - Each service gives its own window: so many days before its due day, and so many days of grace after it. Grace is counted in days even when running hours set the due day.
@@ -35,6 +36,7 @@ None.
 - A reading is refused if the meter would have run backwards, or more than 24 hours a day between it and any other reading, counting both the first day and the last.
 - A refused reading that could have come at several points in its day is reported as too fast if it would be at any of them.
 - Readings and jobs may be entered late. A replacement can't be dated before the meter's latest reading.
+- A replacement with the same day and the same two readings as any that its machine already has is refused as a repeat. That error comes before those for a late replacement and for a meter that ran backwards or too fast.
 - A job joins the first visit that its window allows. The proposed day is the first due day of the visit's services, or the nearest day after it that suits all of its jobs.
 - Overdue work is listed in the order that its windows closed, which may not be the order of its due days.
 - An overdue service is never listed as covered, and doesn't cover any other.

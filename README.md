@@ -65,7 +65,8 @@ func main() {
 
 - The register is in memory, and has no clock. Your program keeps the records, and loads them when it starts, oldest first.
 - Call `SetToday` before any record, and again whenever the date changes. A reading, replacement or job that's dated after it is refused with `ErrFutureRecord`. Without a date, a mistyped future year gets in.
-- On the day that a meter is replaced, give the old meter's readings and jobs first, then the replacement, just once, and then the new meter's. Otherwise a meter that had run very little can be mistaken for the new one. If one showing 20 hours is replaced by one at 0, and that morning's job is entered afterwards, the machine gains 20 false hours. The service then falls due 20 hours late, and true readings under 20 are refused.
+- On the day that a meter is replaced, give the old meter's readings and jobs first, then the replacement, and then the new meter's. Otherwise a meter that had run very little can be mistaken for the new one. If one showing 20 hours is replaced by one at 0, and that morning's job is entered afterwards, the machine gains 20 false hours. The service then falls due 20 hours late, and true readings under 20 are refused.
+- A replacement that's entered again, with the same day and readings, is refused with `ErrRepeatedReplacement`, and adds no hours.
 - To correct a record, change an interval or move a machine, remove the equipment and enter it again.
 - A plan has only the next occurrence of each service, however far off. Take the visits that you need, and plan again as jobs are completed.
 - NOTES.md has the rules that SPEC.md leaves open, such as when work counts as overdue.
@@ -78,9 +79,10 @@ These hold for every input to the Stet library. The proofs start at the calls in
 What the register keeps:
 - A machine, a service, a reading, a replacement and a job are each accepted exactly when they're valid, and kept as they were entered. For a service, that means its limits, its window and every service that it includes. Which error a refusal gives, and the ends of each number's range, are only tested.
 - While the register has a date, no machine gains a reading, a replacement or a job from after it, though a new machine may start later. The date is the last one that was accepted, and giving it changes no machine.
-- A call changes no machine but the one that it names. Only removing a machine loses a service, a job or a reading.
+- A call changes no machine but the one that it names. Only removing a machine loses a service, a job, a reading or a replacement.
 - Completing a service resets it and all that it includes, at any depth, and resets nothing else. A service counts from its latest job up to the plan's day, in whatever order the jobs were entered.
 - Replacing a meter keeps all the hours up to its last reading. A reading, even a late one, is counted on the newest meter of its day that could have shown it. Between any two readings, accumulated hours never go down, or rise by more than 24 a day, counting both days.
+- A replacement with the same day and readings as one that the machine has accepted is refused, whatever was recorded in between.
 - A refused call changes nothing, and no call with valid text panics.
 
 What a plan says:
@@ -95,7 +97,7 @@ What a plan says:
 - That a branch gets the fewest visits possible, which is compared with trying every choice of days.
 - The Go package and the caller, including several goroutines at once.
 
-The whole register is also compared with a plain one after each of a long run of calls, on four machines at two branches. Those include late, future and refused records, and removals, with and without a date.
+The whole register is also compared with a plain one after each of a long run of calls, on four machines at two branches. Those include late, future and refused records, and removals, with and without a date. After each, every replacement so far is entered again.
 
 ## What's checked at run time
 - The Go package refuses a name that isn't valid UTF-8, and any call on a closed register.

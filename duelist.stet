@@ -7,7 +7,7 @@
 must not panic
 
 import ./core/equipment { Equipment, Service, Terms }
-import ./core/meter { Reading }
+import ./core/meter { Reading, Replacement }
 import ./core/plan { Plan, make_plan }
 import ./core/problem { Problem }
 import ./core/units { Day, Days, Period, RunningPeriod, Tenths }
@@ -82,6 +82,7 @@ export fn Register.add_equipment(edit self, id: Str, branch: Str, since: Int, sh
       and if shown is some(tenths) {
         unit.meter is some(meter)
           and meter.readings == [Reading { day: since, shown: tenths, total: tenths }]
+          and meter.replacements.is_empty()
       } else {
         unit.meter is none
       }
@@ -145,7 +146,8 @@ export fn Register.record_reading(edit self, id: Str, day: Int, shown: Int) fail
 }
 
 // Records that a meter was taken out showing `last_shown`, for one that shows `first_shown`. From
-// then on, a reading of that day is taken as the new meter's if it could be.
+// then on, a reading of that day is taken as the new meter's if it could be. A replacement with the
+// same day and readings as one that the machine already has is refused.
 export fn Register.replace_meter(edit self, id: Str, day: Int, last_shown: Int, first_shown: Int)
     fails Problem {
   claim if fails { identical(self, old self) }
@@ -157,7 +159,18 @@ export fn Register.replace_meter(edit self, id: Str, day: Int, last_shown: Int, 
       and Tenths.of(last_shown) is not none
       and Tenths.of(first_shown) is not none
       and @has_come(day)
-      and meter.fits(meter.readings.size, day, last_shown))
+      and meter.accepts_replacement(Replacement { day, last_shown, first_shown }))
+
+  // It remembers just this replacement. No later call forgets it, so it's never accepted again.
+  claim if succeeds {
+    (old @fleet)[id].meter is some(before)
+      and @fleet[id].meter is some(after)
+      and every other: Replacement {
+        after.replacements.has(other)
+          == (before.replacements.has(other)
+            or other == Replacement { day, last_shown, first_shown })
+      }
+  }
 
   // The old meter's hours are kept, up to its last reading, and no service is reset.
   claim if succeeds { @fleet[id].differs_only_in_meter((old @fleet)[id]) }

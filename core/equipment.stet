@@ -47,7 +47,7 @@ pub spec fn Equipment.job_resets(self, done: Str, name: Str) -> Bool {
   name == done or (@services.get(done) is some(service) and service.includes.has(name))
 }
 
-// Whether no service, job or reading that `before` had has been lost.
+// Whether no service, job, reading or replacement that `before` had has been lost.
 pub spec fn Equipment.has_all_of(self, before: Equipment) -> Bool {
   has_jobs = every name, was in before.services {
     @services.get(name) is some(service) and every reset in was.resets { service.resets.has(reset) }
@@ -56,6 +56,7 @@ pub spec fn Equipment.has_all_of(self, before: Equipment) -> Bool {
   was = before.meter else return has_jobs
   has_jobs
     and @meter is some(meter)
+    and meter.replacements.has_all(was.replacements)
     and every reading in was.readings { meter.readings.has(reading) }
 }
 

@@ -7,7 +7,11 @@ import ./units { Day, Tenths, tenths_per_day }
 // A replacement is a reading whose `shown` is where the new meter starts.
 pub data Reading { day: Day, shown: Tenths, total: Tenths }
 
-pub type Meter { pub readonly readings: List<Reading> }
+// On `day` a meter was taken out showing `last_shown`, for one that showed `first_shown`.
+pub data Replacement { day: Day, last_shown: Tenths, first_shown: Tenths }
+
+// `replacements` has them as they were entered, since in `readings` one can look like any other.
+pub type Meter { pub readonly readings: List<Reading>, pub readonly replacements: Set<Replacement> }
   claim @readings.size > 0
   // Accumulated hours never go down as time passes.
   claim every i in 0..@readings.size {
@@ -25,7 +29,7 @@ pub type Meter { pub readonly readings: List<Reading> }
 pub fn Meter.new(day: Day, shown: Tenths) -> Meter {
   claim result.readings == [Reading { day, shown, total: shown }]
 
-  Meter { readings: [Reading { day, shown, total: shown }] }
+  Meter { readings: [Reading { day, shown, total: shown }], replacements: Set() }
 }
 
 pub fn Meter.latest(self) -> Reading { @readings[@readings.size - 1] }
@@ -78,7 +82,7 @@ pub fn Meter.record(edit self, day: Day, shown: Tenths) -> Tenths fails Problem 
 pub fn Meter.replace(edit self, day: Day, last_shown: Tenths, first_shown: Tenths) fails Problem {
   spec latest = (old self).latest()
 
-  claim succeeds == (old self).fits((old @readings).size, day, last_shown)
+  claim succeeds == (old self).accepts_replacement(Replacement { day, last_shown, first_shown })
   claim if fails { identical(self, old self) }
   claim if succeeds { @readings == old @readings + [@latest()] }
   claim if succeeds { @latest().day == day and @latest().shown == first_shown }
@@ -88,22 +92,29 @@ pub fn Meter.replace(edit self, day: Day, last_shown: Tenths, first_shown: Tenth
   claim @latest().total >= latest.total
 
   if day < @readings[0].day { fail :before_start }
+  replacement = Replacement { day, last_shown, first_shown }
+  if @replacements.has(replacement) { fail :repeated_replacement }
 
   // The later readings were counted as the old meter's, and jobs may rest on their totals.
   if day < @latest().day { fail :late_replacement }
   if @problem_at(@readings.size, day, last_shown) is some(problem) { fail problem }
   total = total_after(@latest(), last_shown)
   @readings.push(Reading { day, shown: first_shown, total })
+  @replacements.add(replacement)
 }
 
 pub spec fn Meter.accepts(self, day: Int, shown: Int) -> Bool {
   any at in 1..=@readings.size { @fits(at, day, shown) }
 }
 
+pub spec fn Meter.accepts_replacement(self, entered: Replacement) -> Bool {
+  not @replacements.has(entered) and @fits(@readings.size, entered.day, entered.last_shown)
+}
+
 // Whether this is `before` with just one more reading, in the last place where that fits.
 pub spec fn Meter.has_gained(self, reading: Reading, before: Meter) -> Bool {
   was = before.readings
-  any at in 1..=was.size {
+  identical(@replacements, before.replacements) and any at in 1..=was.size {
     before.fits(at, reading.day, reading.shown)
       and (every later in at + 1..=was.size { not before.fits(later, reading.day, reading.shown) })
       and reading.total == was[at - 1].total + reading.shown - was[at - 1].shown

@@ -136,6 +136,7 @@ func (r *Register) RecordReading(id string, day Day, shown Tenths) error {
 // ReplaceMeter records that a meter was taken out showing lastShown, for one that shows firstShown.
 // Call it after giving the old meter's readings and jobs from that day, and before any from the new
 // meter. From then on, a reading of that day is taken as the new meter's if it could be.
+// The same day and readings, given again for a machine, are refused with ErrRepeatedReplacement.
 func (r *Register) ReplaceMeter(id string, day Day, lastShown, firstShown Tenths) error {
 	return r.edit([]string{id}, func(s *C.state, result *outcome) C.duelist_TryStatus {
 		return C.duelist_try_Register_replace_meter(&s.heap, &s.value,

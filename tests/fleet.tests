@@ -71,11 +71,12 @@ fn make_call(edit register: Register, id: Str, call: Call) fails Problem {
 }
 
 // Enters each of the fleet's replacements again, whatever has been recorded since.
-fn expect_repeats_refused(edit register: Register, fleet: Fleet, date: Int?) {
+fn expect_repeats_refused(edit register: Register, fleet: Fleet, date: Int?, edit met: Set<Text>) {
   for id, machine in fleet {
     for (day, last, first) in machine.replacements() {
       problem: Problem = if day > (date else day) { :future_record } else { :repeated_replacement }
       expect refusal(edit register, id, :replace_meter(day, last, first)) == problem
+      met.add(problem.name)
     }
   }
 }
@@ -208,7 +209,7 @@ fn compare_run(seed: Int, gives_dates: Bool) -> Set<Text> {
       met.add(problem.name)
     }
 
-    expect_repeats_refused(edit register, fleet, date)
+    expect_repeats_refused(edit register, fleet, date, edit met)
     expect_running_times(register, fleet)
     today = now + pick(edit rng, [0, 0, -1, -10, 20])
     recent_days = pick(edit rng, [1, 5, 30])
