@@ -57,6 +57,30 @@ func TestARepeatedReplacementAddsNoHours(t *testing.T) {
 	expectRunningTime(t, r, 120*Hour)
 }
 
+func TestJustOneOfSeveralGoroutinesRecordsAReplacement(t *testing.T) {
+	const workers = 8
+	r := withGenerator(t)
+	results := make(chan error)
+	for worker := range Day(workers) {
+		go func() {
+			results <- errors.Join(r.SetToday(start+30+worker), r.ReplaceMeter("gen", start+30, 101*Hour, 100*Hour))
+		}()
+	}
+
+	accepted := 0
+	for range workers {
+		if err := <-results; err == nil {
+			accepted++
+		} else if !errors.Is(err, ErrRepeatedReplacement) {
+			t.Error(err)
+		}
+	}
+	if accepted != 1 {
+		t.Errorf("%d were accepted", accepted)
+	}
+	expectRunningTime(t, r, 101*Hour)
+}
+
 func TestANewMeterStartsOnItsDay(t *testing.T) {
 	r := withGenerator(t)
 	must(t,

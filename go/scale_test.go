@@ -1,6 +1,7 @@
 package duelist
 
 import (
+	"errors"
 	"fmt"
 	"testing"
 	"time"
@@ -48,3 +49,17 @@ func planFleet(t *testing.T, branches, machines, weeks int) {
 
 func TestALargeBank(t *testing.T)    { planFleet(t, 2000, 20_000, 104) }
 func TestOneHugeBranch(t *testing.T) { planFleet(t, 1, 20_000, 13) }
+
+func TestALongHistoryOfReplacementsEnteredTwice(t *testing.T) {
+	const days = 100_000
+	r := withGenerator(t)
+	must(t, r.SetToday(start+days))
+	for _, want := range []error{nil, ErrRepeatedReplacement} {
+		for day := range Day(days) {
+			if err := r.ReplaceMeter("gen", start+day, 101*Hour, 100*Hour); !errors.Is(err, want) {
+				t.Fatalf("day %d: got %v, want %v", day, err, want)
+			}
+		}
+		expectRunningTime(t, r, (100+days)*Hour)
+	}
+}
