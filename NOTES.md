@@ -19,7 +19,7 @@ None.
 - A window opens no sooner than the day after the day that its service counts from, whether that's a job of its own, a major job that included it, or the start of the records. If it falls due on that very day, its window opens then.
 - Work is overdue once its window has closed. A job that's past its due day but within its grace is still planned into a visit.
 - Overdue work joins no visit. It's listed by itself, for the team to dispatch.
-- A major service may reset a minor one before the minor one's window opens, even when it's grouping that brings the major one forward, within its own window. The minor one is then listed as covered, and isn't a job of that visit. It's never covered after its window has closed.
+- A major service may reset a minor one before the minor one's window opens, even when it's grouping that brings the major one forward, within its own window. The minor one is then listed as covered, even on the day that it was last done, and isn't a job of that visit. It's never covered after its window has closed.
 - "Nearby" means near in time, at one branch. A visit never spans two branches.
 - "Recent use" is the average over a number of days that the caller chooses, counted back from the latest reading.
 - Calls don't say which meter a reading came from. One on the day of a replacement is taken as the new meter's if it could be, and otherwise as the old one's. README.md gives the safe order, and what can go wrong in another.
@@ -40,4 +40,5 @@ None.
 - A job joins the first visit that its window allows. The proposed day is the first due day of the visit's services, or the nearest day after it that suits all of its jobs.
 - Overdue work is listed in the order that its windows closed, which may not be the order of its due days.
 - An overdue service is never listed as covered, and doesn't cover any other.
+- Planning may take time that grows with the square of a branch's size, which is fast enough for any real branch.
 - Names are compared exactly, and can't be blank. An equipment id is unique across all branches.

@@ -158,6 +158,14 @@ test "a service that a major job reset today isn't offered again before tomorrow
   expect register.outline(10) == ["21: oil 11-21", "375: check 375-375"]
 }
 
+test "a major job that's due today still covers a minor one that was done today" {
+  var register = with_generator()
+  register.add_service("gen", NewService { ..check_every(10), includes: ["oil"] })
+  register.complete("gen", "oil", 10, 2400)
+  expect register.outline(10) == ["10: check 10-10"]
+  expect register.plan(10, 30).visits[0].covered.map(job => job.service) == ["oil"]
+}
+
 test "a service whose hours run out on the day that it was done is offered that day" {
   var register =
     with_generator(NewService { ..oil(), days: none, tenths: 50, early_days: 3, grace_days: 2 })
