@@ -8,18 +8,21 @@ None.
 2. Completing a major service resets all those it includes, and no others.
 3. Replacing a meter never erases accumulated hours.
 4. Grouping never moves a job outside its allowed window.
-5. No service drops off the list: each is overdue, in one visit to its own branch, or shown as having no date yet.
+5. No service drops off the list: each is in the plan just once, in a visit to its own branch, blocked, or shown as having no date yet. An overdue one is on the overdue list as well.
 6. A record that's refused changes nothing.
 7. While the register has a date, it accepts no reading, replacement or job dated after it.
 8. No visit offers a job on or before the day that it counts from, unless it falls due on that day.
 9. Entering a replacement again never changes a machine's hours.
+10. No visit is proposed for, or offers, a day that its branch is shut.
+11. Every overdue service is in a visit on its branch's first open day from today on.
 
 ## Other rules
 - Each service gives its own window: so many days before its due day, and so many days of grace after it. Grace is counted in days even when running hours set the due day.
 - A window opens no sooner than the day after the day that its service counts from, whether that's a job of its own, a major job that included it, or the start of the records. If it falls due on that very day, its window opens then.
-- Work is overdue once its window has closed. A job that's past its due day but within its grace is still planned into a visit.
-- Overdue work joins no visit. It's listed by itself, for the team to dispatch.
-- A major service may reset a minor one before the minor one's window opens, even when it's grouping that brings the major one forward, within its own window. The minor one is then listed as covered, even on the day that it was last done, and isn't a job of that visit. It's never covered after its window has closed.
+- Work is overdue once its window has closed. A job that's past its due day but within its grace isn't overdue.
+- A branch with overdue work gets a catch-up visit, which offers just its first open day from today on. Every job whose window has that day joins it.
+- An overdue service is covered if other work in the catch-up visit includes it. Otherwise it's in that visit's own list of overdue work, so a visit may have no jobs. Overdue work covers what it includes, as a job does.
+- A major service may reset a minor one before the minor one's window opens, even when it's grouping that brings the major one forward, within its own window. The minor one is then listed as covered, even on the day that it was last done, and isn't a job of that visit. Unless it's overdue, it's never covered after its window has closed.
 - "Nearby" means near in time, at one branch. A visit never spans two branches.
 - "Recent use" is the average over a number of days that the caller chooses, counted back from the latest reading.
 - Calls don't say which meter a reading came from. One on the day of a replacement is taken as the new meter's if it could be, and otherwise as the old one's. README.md gives the safe order, and what can go wrong in another.
@@ -37,8 +40,15 @@ None.
 - A refused reading that could have come at several points in its day is reported as too fast if it would be at any of them.
 - Readings and jobs may be entered late. A replacement can't be dated before the meter's latest reading.
 - A replacement with the same day and the same two readings as any that its machine already has is refused as a repeat. That error comes before those for a late replacement and for a meter that ran backwards or too fast.
-- A job joins the first visit that its window allows. The proposed day is the first due day of the visit's services, or the nearest day after it that suits all of its jobs.
+- A branch is open unless it's one of its shut weekdays, a day of one of its closures, or a bank holiday. A closure includes its first and last days, and closures may overlap, in any order. Holidays shut even a branch that has no calendar.
+- Setting a calendar or the holidays replaces the setting before, and an empty one clears it. A branch needn't have equipment, and keeps its calendar when machines are removed.
+- A setting is refused for, in this order, a blank branch, a day or weekday out of range, a closure that ends before it starts, and all seven weekdays shut. Asking whether a branch is open is refused for the first two.
+- Weekdays run from 0 for Sunday to 6 for Saturday, as in Go. One that's given twice counts once.
+- Calendars change no due day, window or overdue list, and records dated on shut days are accepted.
+- A job joins the first visit that the open days of its window allow, from today on. A visit's first and last days are open, and it offers every open day between. It proposes the last offered day on or before its services' first due day, or else its first offered day.
+- A service that isn't overdue, but has no open day left in its window, is blocked, and covers nothing. Blocked work is listed in the order that its windows close, with the nearest open day on either side of each. The earlier one is left out unless it's today or later, and after the day that the service counts from.
+- A service that would be blocked is covered instead by the first visit whose work includes it, if that visit's first day is no later than the end of the service's window. That visit then offers no day after that end, and keeps the jobs that it had.
+- A plan may name an open day past the year 9999, which no closure can reach.
 - Overdue work is listed in the order that its windows closed, which may not be the order of its due days.
-- An overdue service is never listed as covered, and doesn't cover any other.
 - Planning may take time that grows with the square of a branch's size, which is fast enough for any real branch.
 - Names are compared exactly, and can't be blank. An equipment id is unique across all branches.
