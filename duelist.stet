@@ -6,11 +6,13 @@
 
 must not panic
 
+import ./core/calendar { Calendar, Calendars, Week }
+import ./core/closures { Closure, Closures }
 import ./core/equipment { Equipment, Service, Terms }
 import ./core/meter { Reading, Replacement }
 import ./core/plan { Plan, make_plan }
 import ./core/problem { Problem }
-import ./core/units { Day, Days, Period, RunningPeriod, Tenths }
+import ./core/units { Day, Days, Period, RunningPeriod, Tenths, Weekday }
 import ./core/visits { keeps_windows }
 
 // A service is due every `days`, or every `tenths` of running time, whichever comes first. It may
@@ -25,8 +27,11 @@ pub data NewService {
   includes: List<Text>,
 }
 
+// The days from `first` to `last`, including both, on which a branch is shut.
+pub data NewClosure { first: Int, last: Int }
+
 // `today` is the last date that the caller gave, if it has given one.
-pub type Register { fleet: Map<Text, Equipment>, today: Day? }
+pub type Register { fleet: Map<Text, Equipment>, today: Day?, calendars: Calendars }
   // These also cover any call that's added later.
   claim every method {
     if fails { identical(self, old self) }
@@ -35,6 +40,7 @@ pub type Register { fleet: Map<Text, Equipment>, today: Day? }
     every id, before in old @fleet { @fleet.get(id) is some(unit) and unit.has_all_of(before) }
   }
   claim every method except [set_today] { @today == old @today }
+  claim every method except [set_calendar, set_holidays] { identical(@calendars, old @calendars) }
   // While it has a date, no machine gains a reading, a replacement or a job from after it.
   claim every method {
     every id, before in old @fleet {
@@ -46,8 +52,10 @@ pub type Register { fleet: Map<Text, Equipment>, today: Day? }
 
 export fn Register.new() -> Register {
   claim result.fleet.is_empty() and result.today is none
+  claim result.calendars.branches.is_empty()
+  claim every day: Int { not result.calendars.holidays.has(day) }
 
-  Register { fleet: Map(), today: none }
+  Register { fleet: Map(), today: none, calendars: Calendars.new() }
 }
 
 // Gives the register today's date, which may be earlier or later than the one that it had. From
@@ -58,6 +66,59 @@ export fn Register.set_today(edit self, today: Int) fails Problem {
   claim identical(@fleet, old @fleet)
 
   @today = checked_day(today)
+}
+
+// Sets the weekdays on which a branch is always shut, from 0 for Sunday to 6 for Saturday, and its
+// closures. They replace those that it had. The branch needn't have equipment.
+export fn Register.set_calendar(edit self, branch: Str, weekdays: [Int], closures: [NewClosure])
+    fails Problem {
+  claim succeeds
+    == (not branch.is_blank()
+      and (every weekday in weekdays { 0 <= weekday <= 6 })
+      and are_valid(closures)
+      and any weekday in 0..7 { not weekdays.has(weekday) })
+
+  // It shuts just the days that were entered. Day 0 was a Thursday.
+  claim if succeeds {
+    every day: Int {
+      @calendars.shuts(branch, day)
+        == (weekdays.has((day + 4).floor_mod(7)) or is_entered(closures, day))
+    }
+  }
+
+  claim identical(@fleet, old @fleet) and identical(@calendars.holidays, old @calendars.holidays)
+  claim every other: Text {
+    other == branch
+      or identical(@calendars.branches.get(other), (old @calendars).branches.get(other))
+  }
+
+  if branch.is_blank() { fail :blank_name }
+  shut = weekdays.map(weekday => Weekday.of(weekday) else fail Problem.out_of_range)
+  checked = checked_closures(closures)
+  @calendars.set(branch, Calendar { week: Week.new(shut), closures: checked })
+}
+
+// Sets the bank's holidays, which are closures of every branch. They replace those that it had.
+export fn Register.set_holidays(edit self, closures: [NewClosure]) fails Problem {
+  claim succeeds == are_valid(closures)
+  claim if succeeds {
+    every day: Int { @calendars.holidays.has(day) == is_entered(closures, day) }
+  }
+
+  claim identical(@fleet, old @fleet) and identical(@calendars.branches, old @calendars.branches)
+
+  @calendars.holidays = checked_closures(closures)
+}
+
+// A branch is open on a day, unless its calendar or a holiday shuts it.
+export fn Register.is_open(self, branch: Str, day: Int) -> Bool fails Problem {
+  claim fails == (branch.is_blank() or Day.of(day) is none)
+  claim if succeeds {
+    result == not (@calendars.shuts(branch, day) or @calendars.holidays.has(day))
+  }
+
+  if branch.is_blank() { fail :blank_name }
+  @calendars.is_open(branch, checked_day(day))
 }
 
 // Adds a machine whose services all count from the day `since`. `shown` is what its hour meter
@@ -271,6 +332,16 @@ spec fn Register.has_come(self, day: Int) -> Bool {
   if @today is some(today) { day <= today } else { true }
 }
 
+spec fn are_valid(closures: [NewClosure]) -> Bool {
+  every each in closures {
+    Day.of(each.first) is not none and Day.of(each.last) is not none and each.first <= each.last
+  }
+}
+
+spec fn is_entered(closures: [NewClosure], day: Int) -> Bool {
+  any each in closures { each.first <= day <= each.last }
+}
+
 spec fn can_add(entered: NewService, unit: Equipment) -> Bool {
   not entered.name.is_blank()
     and not unit.services.has(entered.name)
@@ -318,6 +389,18 @@ fn checked_record_day(day: Int, today: Day?) -> Day fails Problem {
   checked = checked_day(day)
   if today is some(latest) and checked > latest { fail :future_record }
   checked
+}
+
+// A day that's out of range in any closure is reported ahead of a closure that runs backwards.
+fn checked_closures(entered: [NewClosure]) -> Closures fails Problem {
+  ends = entered.map(each => (checked_day(each.first), checked_day(each.last)))
+  var closures = List<Closure>()
+  for (first, last) in ends {
+    if last < first { fail :backwards_closure }
+    closures.push(Closure { first, last })
+  }
+
+  Closures.new(closures)
 }
 
 fn checked_tenths(tenths: Int) -> Tenths fails Problem { Tenths.of(tenths) else fail :out_of_range }

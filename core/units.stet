@@ -5,6 +5,9 @@ import time
 // A calendar day, counted from 1970-01-01. The years run from 0 to 9999.
 pub type Day = time.DayNumber
 
+// From 0 for Sunday to 6 for Saturday, as in Go.
+pub type Weekday = Int where 0 <= it <= 6
+
 // Running time in tenths of an hour, which is what an hour meter shows. The top of the range is
 // more than a machine could run in all the years of the calendar.
 pub type Tenths = Int where 0 <= it <= 1_000_000_000

@@ -238,7 +238,8 @@ test "the drawn calls reach the awkward cases, and each refusal that depends on 
   var met = Set<Text>()
   for seed in 0..20 { met.add_all(compare_run(seed, false)) }
   met.add_all(compare_run(0, true))
-  expect Problem.all.filter(problem => not met.has(problem.name)) == [:out_of_range, :blank_name]
+  expect Problem.all.filter(problem => not met.has(problem.name))
+    == [:out_of_range, :blank_name, :backwards_closure, :always_shut]
   expect Cause.all.all(cause => met.has(cause.name))
   for case in [
     "several included", "old meter", "either meter", "late job", "covered", "shared visit",
