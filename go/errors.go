@@ -32,6 +32,8 @@ var (
 	ErrLateReplacement     = refusal(C.duelist_Problem_late_replacement)
 	ErrFutureRecord        = refusal(C.duelist_Problem_future_record)
 	ErrRepeatedReplacement = refusal(C.duelist_Problem_repeated_replacement)
+	ErrBackwardsClosure    = refusal(C.duelist_Problem_backwards_closure)
+	ErrAlwaysShut          = refusal(C.duelist_Problem_always_shut)
 	ErrNotUTF8             = errors.New("a name isn't valid UTF-8")
 	ErrClosed              = errors.New("the register is closed")
 )

@@ -60,14 +60,9 @@ func (r *Register) Close() {
 // after it is refused with ErrFutureRecord, so give it before any record, and again as days pass.
 // The last date counts, even if it's earlier. It changes no record that's already in.
 func (r *Register) SetToday(today Day) error {
-	var result outcome
-	err := r.call(nil, func(s *C.state) C.duelist_TryStatus {
-		return C.duelist_try_Register_set_today(&s.heap, &s.value, C.int64_t(today), &result)
+	return r.change(nil, func(s *C.state, result *outcome) C.duelist_TryStatus {
+		return C.duelist_try_Register_set_today(&s.heap, &s.value, C.int64_t(today), result)
 	})
-	if err == nil && result.kind != C.duelist_NothingOrProblem_ok {
-		err = errorFor(C.edit_problem(result))
-	}
-	return err
 }
 
 // AddEquipment adds a machine that has no hour meter. Its services count from the day since.
@@ -179,14 +174,19 @@ func (r *Register) RunningTime(id string) (Tenths, error) {
 
 type outcome = C.duelist_NothingOrProblem
 
-// edit makes a call that has no result. The first of names is the equipment's id.
-func (r *Register) edit(names []string, run func(*C.state, *outcome) C.duelist_TryStatus) error {
+// change makes a call that has no result.
+func (r *Register) change(names []string, run func(*C.state, *outcome) C.duelist_TryStatus) error {
 	var result outcome
 	err := r.call(names, func(s *C.state) C.duelist_TryStatus { return run(s, &result) })
 	if err == nil && result.kind != C.duelist_NothingOrProblem_ok {
 		err = errorFor(C.edit_problem(result))
 	}
-	if err != nil {
+	return err
+}
+
+// edit makes a change to one machine. The first of names is its id.
+func (r *Register) edit(names []string, run func(*C.state, *outcome) C.duelist_TryStatus) error {
+	if err := r.change(names, run); err != nil {
 		return fmt.Errorf("equipment %q: %w", names[0], err)
 	}
 	return nil

@@ -1,0 +1,83 @@
+package duelist
+
+import (
+	"errors"
+	"slices"
+	"testing"
+	"time"
+)
+
+var weekend = []time.Weekday{time.Saturday, time.Sunday}
+
+// shutDays returns those of days 0 to 13 on which a branch is shut. Day 0 is a Thursday.
+func shutDays(t *testing.T, r *Register, branch string) []Day {
+	var shut []Day
+	for day := range Day(14) {
+		open, err := r.IsOpen(branch, day)
+		must(t, err)
+		if !open {
+			shut = append(shut, day)
+		}
+	}
+	return shut
+}
+
+func TestEveryPartOfACalendarArrives(t *testing.T) {
+	r := emptyRegister(t)
+	must(t,
+		r.SetCalendar("Århus", Calendar{weekend, []Closure{{6, 7}, {-9, 0}}}),
+		r.SetHolidays([]Closure{{12, 40}, {4, 4}}))
+	if got := shutDays(t, r, "Århus"); !slices.Equal(got, []Day{0, 2, 3, 4, 6, 7, 9, 10, 12, 13}) {
+		t.Errorf("got %d", got)
+	}
+	if got := shutDays(t, r, "York"); !slices.Equal(got, []Day{4, 12, 13}) {
+		t.Errorf("got %d", got)
+	}
+
+	must(t, r.SetCalendar("Århus", Calendar{}), r.SetHolidays(nil))
+	if got := shutDays(t, r, "Århus"); got != nil {
+		t.Errorf("got %d", got)
+	}
+}
+
+func TestWeekdaysAreThoseOfTheTimePackage(t *testing.T) {
+	r := emptyRegister(t)
+	for weekday := range time.Weekday(7) {
+		must(t, r.SetCalendar("York", Calendar{ShutWeekdays: []time.Weekday{weekday}}))
+		for _, first := range []Day{Date(0, 1, 1), -3, start, Date(9999, 12, 25)} {
+			for day := first; day < first+7; day++ {
+				if open, err := r.IsOpen("York", day); err != nil || open == (day.Time().Weekday() == weekday) {
+					t.Errorf("shut on %v: got %v and %v for %v", weekday, open, err, day)
+				}
+			}
+		}
+	}
+}
+
+func TestARefusedCalendarHasItsErrorAndChangesNothing(t *testing.T) {
+	r := emptyRegister(t)
+	must(t, r.SetCalendar("York", Calendar{ShutWeekdays: weekend}))
+	allWeek, backwards := []time.Weekday{0, 1, 2, 3, 4, 5, 6}, []Closure{{4, 5}, {12, 11}}
+	_, blank := r.IsOpen("", 0)
+	_, far := r.IsOpen("York", Date(10_000, 1, 1))
+	_, invalid := r.IsOpen("\xff", 0)
+
+	for i, c := range []struct{ got, want error }{
+		{r.SetCalendar("", Calendar{}), ErrBlankName},
+		{r.SetCalendar("York", Calendar{ShutWeekdays: []time.Weekday{7}}), ErrOutOfRange},
+		{r.SetCalendar("York", Calendar{allWeek, backwards}), ErrBackwardsClosure},
+		{r.SetCalendar("York", Calendar{ShutWeekdays: allWeek}), ErrAlwaysShut},
+		{r.SetCalendar("\xff", Calendar{}), ErrNotUTF8},
+		{r.SetHolidays(backwards), ErrBackwardsClosure},
+		{blank, ErrBlankName},
+		{far, ErrOutOfRange},
+		{invalid, ErrNotUTF8},
+	} {
+		if !errors.Is(c.got, c.want) {
+			t.Errorf("case %d: got %v, want %v", i, c.got, c.want)
+		}
+	}
+	if got := shutDays(t, r, "York"); !slices.Equal(got, []Day{2, 3, 9, 10}) {
+		t.Errorf("got %d", got)
+	}
+}
