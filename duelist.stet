@@ -10,6 +10,7 @@ import ./core/calendar { Calendar, Calendars, Week }
 import ./core/closures { Closure, Closures }
 import ./core/equipment { Equipment, Service, Terms }
 import ./core/meter { Reading, Replacement }
+import ./core/open_days { Openings }
 import ./core/plan { Plan, make_plan }
 import ./core/problem { Problem }
 import ./core/units { Day, Days, Period, RunningPeriod, Tenths, Weekday }
@@ -295,12 +296,22 @@ export fn Register.running_time(self, id: Str) -> Int fails Problem {
   meter.latest().total
 }
 
-// Returns the overdue work and the proposed visits, going by the records up to `today`. Running
-// hours are projected from the use in the `recent_days` before each meter's latest reading.
+// Returns the overdue work, the proposed visits and the blocked work, going by the records up to
+// `today`. Running hours are projected from the use in the `recent_days` before each meter's latest
+// reading.
 export fn Register.plan(self, today: Int, recent_days: Int) -> Plan fails Problem {
   claim fails == (Day.of(today) is none or Period.of(recent_days) is none)
   claim if succeeds {
     every visit in result.visits { keeps_windows(visit, today) }
+  }
+
+  // Nobody is sent to a branch that's shut.
+  claim if succeeds {
+    every visit in result.visits {
+      @calendars.is_open(visit.branch, visit.earliest)
+        and @calendars.is_open(visit.branch, visit.day)
+        and @calendars.is_open(visit.branch, visit.latest)
+    }
   }
 
   // No job is offered before the day that it counts from, or on it unless it falls due then.
@@ -313,9 +324,12 @@ export fn Register.plan(self, today: Int, recent_days: Int) -> Plan fails Proble
     }
   }
 
-  claim if succeeds { result == make_plan(@fleet, today, recent_days) }
+  claim if succeeds {
+    result == make_plan(@fleet, Openings.new(@calendars), today, recent_days)
+  }
 
-  make_plan(@fleet, checked_day(today), Period.of(recent_days) else fail :out_of_range)
+  (day, recent) = (checked_day(today), Period.of(recent_days) else fail :out_of_range)
+  make_plan(@fleet, Openings.new(@calendars), day, recent)
 }
 
 export fn describe(problem: Problem) -> Str { problem.message }

@@ -2,7 +2,7 @@
 
 import ./closures { Closures }
 import ./problem { Problem }
-import ./units { Weekday }
+import ./units { Weekday, WindowDay, first_day }
 
 // Day 0 was a Thursday.
 pub fn weekday_of(day: Int) -> Weekday { (day.floor_mod(7) + 4) % 7 }
@@ -20,6 +20,32 @@ pub fn Week.new(shut: [Weekday]) -> Week fails Problem {
 }
 
 pub fn Week.shuts(self, day: Int) -> Bool { @is_shut[weekday_of(day)] }
+
+// Returns the first day from `from` on whose weekday is open.
+pub fn Week.first_from(self, from: WindowDay) -> Int {
+  claim from <= result <= from + 6 and not @shuts(result)
+  claim every day in from..result { @shuts(day) }
+
+  for day in from..from + 6 {
+    if not @shuts(day) { return day }
+  }
+
+  from + 6
+}
+
+// Returns the last day before `end` whose weekday is open.
+pub fn Week.last_before(self, end: Int) -> Int {
+  proved require end >= first_day
+
+  claim end - 7 <= result < end and not @shuts(result)
+  claim every day in result + 1..end { @shuts(day) }
+
+  for day in reverse end - 6..end {
+    if not @shuts(day) { return day }
+  }
+
+  end - 7
+}
 
 pub data Calendar { week: Week, closures: Closures }
 

@@ -1,14 +1,15 @@
 // Decides when a service falls due, and on which days it may be done.
 
 import ./equipment { Equipment, Service }
-import ./units { Day, DueDay, Period }
+import ./units { Day, DueDay, Period, WindowDay }
 import ./usage
 
 // The limit that comes first. `hours` has been seen on the meter, and `projected_hours` hasn't yet.
 pub type Cause = days | hours | projected_hours
 
 // The service falls due on `day`, and its allowed window runs from `earliest` to `latest`.
-pub data Due { day: Int, cause: Cause, earliest: Int, latest: Int } where earliest <= day <= latest
+pub data Due { day: WindowDay, cause: Cause, earliest: WindowDay, latest: WindowDay }
+  where earliest <= day <= latest
 
 // Returns none for a service that has only an hours limit, while there's no use to project from.
 pub fn next_due(unit: Equipment, name: Str, today: Day, recent_days: Period) -> Due? {

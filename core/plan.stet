@@ -1,33 +1,51 @@
-// Sorts every service of every machine into overdue work, visits, and those with no date yet.
+// Sorts every service of every machine into overdue work, visits, blocked work, and those with no
+// date yet.
 
 import ./due { next_due }
 import ./equipment { Equipment }
+import ./open_days { OpenDays, Openings }
 import ./units { Day, Period }
-import ./visits { Job, Visit, gather, keeps_windows, times_in }
+import ./visits { Job, Visit, gather, is_blocked, keeps_calendar, keeps_windows, times_in }
 
 // A service that has only an hours limit, on a machine with no recent use to project from.
 pub data Undated { branch: Text, equipment: Text, service: Text }
 
-// `overdue` has the jobs whose windows have closed, oldest first. `visits` is in order of day and
-// then of branch.
-pub data Plan { overdue: List<Job>, visits: List<Visit>, undated: List<Undated> }
+// A job with no open day left in its window, and the nearest open day on either side of that. The
+// earlier one is left out unless it's today or later, and after the day that the job counts from.
+pub data Blocked { job: Job, open_before: Int?, open_after: Int }
 
-pub fn make_plan(fleet: Map<Text, Equipment>, today: Day, recent_days: Period) -> Plan {
+// `overdue` has the jobs whose windows have closed, oldest first. `visits` is in order of day and
+// then of branch, and `blocked` is in the order that its windows close.
+pub data Plan {
+  overdue: List<Job>,
+  visits: List<Visit>,
+  blocked: List<Blocked>,
+  undated: List<Undated>,
+}
+
+pub fn make_plan(
+  fleet: Map<Text, Equipment>,
+  openings: Openings,
+  today: Day,
+  recent_days: Period,
+) -> Plan {
   spec listed = list_jobs(fleet, today, recent_days)
 
   claim every visit in result.visits { keeps_windows(visit, today) }
+  claim every visit in result.visits { keeps_calendar(visit, openings.at(visit.branch)) }
   claim every job in result.overdue { job.due.latest < today }
+  claim every entry in result.blocked { is_explained(entry, openings.at(entry.job.branch), today) }
 
   // No job is lost, repeated or made up.
   claim every job: Job {
-    result.overdue.count_of(job) + times_in(result.visits, job) == listed.0.count_of(job)
+    result.overdue.count_of(job) + times_planned(result, job) == listed.0.count_of(job)
   }
 
   claim result.undated == listed.1
 
   // Each of the fleet's services is listed just once, and nothing else is.
   claim every job: Job {
-    result.overdue.count_of(job) + times_in(result.visits, job)
+    result.overdue.count_of(job) + times_planned(result, job)
       == once_if(is_next_job(job, fleet, today, recent_days))
   }
 
@@ -38,10 +56,46 @@ pub fn make_plan(fleet: Map<Text, Equipment>, today: Day, recent_days: Period) -
   (jobs, undated) = list_jobs(fleet, today, recent_days)
   var overdue = jobs.filter(job => job.due.latest < today)
   overdue.sort_by(job => job.due.latest)
+  (visits, blocked) = visit_branches(jobs.filter(job => job.due.latest >= today), openings, today)
   Plan {
     overdue,
-    visits: visit_branches(jobs.filter(job => job.due.latest >= today), today),
+    visits,
+    blocked: blocked.map(job => Blocked.new(job, openings.at(job.branch), today)),
     undated,
+  }
+}
+
+spec fn times_planned(plan: Plan, job: Job) -> Int {
+  times_in(plan.visits, job) + plan.blocked.map(entry => entry.job).count_of(job)
+}
+
+// Whether the job is blocked, and the entry has the nearest open days that the team could use.
+spec fn is_explained(entry: Blocked, open: OpenDays, today: Day) -> Bool {
+  due = entry.job.due
+  allowed = max(today, entry.job.counts_from + 1)
+  due.latest >= today
+    and entry.open_after > due.latest
+    and open.has(entry.open_after)
+    and (every day in max(today, due.earliest)..entry.open_after { not open.has(day) })
+    and if entry.open_before is some(before) {
+      allowed <= before < due.earliest
+        and open.has(before)
+        and every day in before + 1..due.earliest { not open.has(day) }
+    } else {
+      every day in allowed..due.earliest { not open.has(day) }
+    }
+}
+
+fn Blocked.new(job: Job, open: OpenDays, today: Day) -> Blocked {
+  claim result.job == job
+  claim if is_blocked(job, open, today) { is_explained(result, open, today) }
+
+  // The rest of the window is shut, so both searches can start from its end.
+  before = open.last_up_to(job.due.latest)
+  Blocked {
+    job,
+    open_before: if before >= today and before > job.counts_from { before } else { none },
+    open_after: open.first_from(job.due.latest),
   }
 }
 
@@ -76,24 +130,33 @@ spec fn has_no_date(
     and next_due(unit, item.service, today, recent_days) is none
 }
 
-fn visit_branches(jobs: [Job], today: Day) -> List<Visit> {
+// Returns the visits, and the jobs that are blocked.
+fn visit_branches(jobs: [Job], openings: Openings, today: Day) -> (List<Visit>, List<Job>) {
   proved require every job in jobs { job.due.latest >= today }
 
-  claim every visit in result { keeps_windows(visit, today) }
-  claim every job: Job { times_in(result, job) == jobs.count_of(job) }
+  claim every visit in result.0 { keeps_windows(visit, today) }
+  claim every visit in result.0 { keeps_calendar(visit, openings.at(visit.branch)) }
+  claim every job in result.1 { is_blocked(job, openings.at(job.branch), today) }
+  claim every job: Job {
+    times_in(result.0, job) + result.1.count_of(job) == jobs.count_of(job)
+  }
 
   by_branch = jobs.group_by(job => job.branch)
-  var proposed = List<Visit>()
+  var proposed = List<Visit>(), blocked = List<Job>()
   for branch, local in by_branch {
     invariant every job: Job {
-      times_in(proposed, job) == if _rest.has(job.branch) { 0 } else { jobs.count_of(job) }
+      times_in(proposed, job) + blocked.count_of(job)
+        == if _rest.has(job.branch) { 0 } else { jobs.count_of(job) }
     }
 
-    proposed.append(gather(branch, local, today))
+    (visits, left) = gather(branch, local, openings.at(branch), today)
+    proposed.append(visits)
+    blocked.append(left)
   }
 
   proposed.sort_by(visit => (visit.day, visit.branch[..]))
-  proposed
+  blocked.sort_by(job => job.due.latest)
+  (proposed, blocked)
 }
 
 fn list_jobs(

@@ -5,6 +5,9 @@ import time
 // A calendar day, counted from 1970-01-01. The years run from 0 to 9999.
 pub type Day = time.DayNumber
 
+pub const first_day = -719_528
+pub const last_day = 2_932_896
+
 // From 0 for Sunday to 6 for Saturday, as in Go.
 pub type Weekday = Int where 0 <= it <= 6
 
@@ -19,6 +22,9 @@ pub type Days = Int where 0 <= it <= 3_652_424
 
 // A day plus an interval, which may lie beyond the calendar's last year.
 pub type DueDay = Int where -719_528 <= it <= 2_932_896 + 3_652_424
+
+// A day of a service's window, which may run on for its days of grace after that.
+pub type WindowDay = Int where -719_528 <= it <= 2_932_896 + 2 * 3_652_424
 
 // Lengths of time that can't be zero, such as a service's interval.
 pub type Period = Days where it > 0

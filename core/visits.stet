@@ -1,7 +1,8 @@
-// Gathers one branch's jobs into as few visits as their windows allow.
+// Gathers one branch's jobs into as few visits as the open days of their windows allow.
 
 import ./due { Due }
-import ./units { Day }
+import ./open_days { OpenDays }
+import ./units { Day, WindowDay }
 
 // The next time that a service is needed. `includes` names the smaller services that it resets.
 // `counts_from` is the day of its last reset, or the start of the equipment's records.
@@ -14,7 +15,7 @@ pub data Job {
   due: Due,
 }
 
-// A trip to a branch, proposed for `day`. Any day from `earliest` to `latest` would also do.
+// A trip to a branch, proposed for `day`. Any open day from `earliest` to `latest` would also do.
 // `covered` has the services that need no work of their own, because one of `jobs` includes them.
 pub data Visit {
   branch: Text,
@@ -43,51 +44,77 @@ pub spec fn keeps_windows(visit: Visit, today: Int) -> Bool {
     })
 }
 
+// A visit offers the open days from its first to its last, so these are all that could be shut.
+pub spec fn keeps_calendar(visit: Visit, open: OpenDays) -> Bool {
+  open.has(visit.earliest) and open.has(visit.day) and open.has(visit.latest)
+}
+
+// Whether a job isn't overdue, but has no open day left in its window.
+pub fn is_blocked(job: Job, open: OpenDays, today: Day) -> Bool {
+  claim result
+    == (job.due.latest >= today
+      and every day in max(today, job.due.earliest)..=job.due.latest { not open.has(day) })
+
+  job.due.latest >= today and open.first_from(max(today, job.due.earliest)) > job.due.latest
+}
+
 pub spec fn times_in(visits: [Visit], job: Job) -> Int {
   visits.sum(visit => visit.jobs.count_of(job) + visit.covered.count_of(job))
 }
 
-// Returns the visits in order of their days.
-pub fn gather(branch: Str, jobs: [Job], today: Day) -> List<Visit> {
+// Returns the visits in order of their days, and the jobs that are blocked.
+pub fn gather(branch: Str, jobs: [Job], open: OpenDays, today: Day) -> (List<Visit>, List<Job>) {
   proved require every job in jobs { job.branch == branch and job.due.latest >= today }
 
-  claim every visit in result { keeps_windows(visit, today) }
-  claim every job: Job { times_in(result, job) == jobs.count_of(job) }
+  claim every visit in result.0 {
+    visit.branch == branch and keeps_windows(visit, today) and keeps_calendar(visit, open)
+  }
+
+  claim every job in result.1 { job.branch == branch and is_blocked(job, open, today) }
+  claim every job: Job {
+    times_in(result.0, job) + result.1.count_of(job) == jobs.count_of(job)
+  }
+
+  blocked = jobs.filter(job => is_blocked(job, open, today))
+  var waiting = jobs.filter(job => not is_blocked(job, open, today)), visits = List<Visit>()
 
   // A major service includes more than any of its minor ones, so this puts it ahead of them.
-  var waiting = jobs.sorted_by(job => -job.includes.size), visits = List<Visit>()
+  waiting.sort_by(job => -job.includes.size)
   while not waiting.is_empty() {
     invariant every job: Job {
-      times_in(visits, job) + waiting.count_of(job) == jobs.count_of(job)
+      times_in(visits, job) + waiting.count_of(job) + blocked.count_of(job) == jobs.count_of(job)
     }
 
     decreases waiting.size
 
-    visits.push(take_visit(branch, edit waiting, today))
+    visits.push(take_visit(branch, edit waiting, open, today))
   }
 
-  visits
+  (visits, blocked)
 }
 
-// Some visit has to come by the day that the first window closes. Making it that late lets it take
-// every job that an earlier one could, which is why no plan has fewer visits.
-fn take_visit(branch: Str, edit waiting: List<Job>, today: Day) -> Visit {
+// Some visit has to come by the last open day of the first window to close. Making it that late
+// lets it take every job that an earlier one could, which is why no plan has fewer visits.
+fn take_visit(branch: Str, edit waiting: List<Job>, open: OpenDays, today: Day) -> Visit {
   proved require waiting.size > 0
   proved require every job in waiting { job.branch == branch and job.due.latest >= today }
+  proved require every job in waiting { not is_blocked(job, open, today) }
 
-  claim keeps_windows(result, today)
+  claim result.branch == branch and keeps_windows(result, today) and keeps_calendar(result, open)
   claim waiting.size < old waiting.size
   claim every job in waiting { job.branch == branch and job.due.latest >= today }
+  claim every job in waiting { not is_blocked(job, open, today) }
   claim every job: Job {
     result.jobs.count_of(job) + result.covered.count_of(job) + waiting.count_of(job)
       == (old waiting).count_of(job)
   }
 
-  latest = waiting.map(job => job.due.latest).min() else panic("a job is waiting")
-  var earliest: Int = today, first_due = latest
+  closes = waiting.map(job => job.due.latest).min() else panic("a job is waiting")
+  latest = open.last_up_to(closes)
+  var opens: WindowDay = today, first_due = closes
   var jobs = List<Job>(), covered = List<Job>(), left = List<Job>()
   for at, job in waiting {
-    invariant today <= earliest <= latest and first_due <= latest
+    invariant today <= opens <= latest and first_due <= closes
     invariant jobs.size + covered.size + left.size == at
     invariant jobs.size > 0 or every seen in waiting[..at] { seen.due.earliest > latest }
 
@@ -100,7 +127,7 @@ fn take_visit(branch: Str, edit waiting: List<Job>, today: Day) -> Visit {
     if jobs.any(major => covers(major, job)) {
       covered.push(job)
     } else if job.due.earliest <= latest {
-      earliest = max(earliest, job.due.earliest)
+      opens = max(opens, job.due.earliest)
       jobs.push(job)
     } else {
       left.push(job)
@@ -113,7 +140,8 @@ fn take_visit(branch: Str, edit waiting: List<Job>, today: Day) -> Visit {
   waiting = left
 
   // It aims for the first due day, so that grace is only used when that saves a trip.
-  Visit { branch, day: max(first_due, earliest), earliest, latest, jobs, covered }
+  earliest = open.first_from(opens)
+  Visit { branch, day: max(open.last_up_to(first_due), earliest), earliest, latest, jobs, covered }
 }
 
 fn covers(major: Job, minor: Job) -> Bool {

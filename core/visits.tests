@@ -1,3 +1,13 @@
+import ./calendar { Calendars }
+import ./closures { Closure, Closures }
+import ./open_days { Openings }
+
+fn shut_on(days: [Day]) -> OpenDays {
+  var calendars = Calendars.new()
+  calendars.holidays = Closures.new(days.map(day => Closure { first: day, last: day }))
+  Openings.new(calendars).at("Leeds")
+}
+
 fn job(service: Str, earliest: Int, day: Int, latest: Int, includes: List<Text> = []) -> Job {
   due = Due { day, cause: :days, earliest, latest }
   Job { branch: "Leeds", equipment: "generator", service, includes, counts_from: 0, due }
@@ -5,7 +15,7 @@ fn job(service: Str, earliest: Int, day: Int, latest: Int, includes: List<Text> 
 
 // Shows each visit as its day, its range of days, its jobs and then those that they cover.
 fn outline(jobs: [Job], today: Day = 0) -> List<Text> {
-  gather("Leeds", jobs, today).map(visit => {
+  gather("Leeds", jobs, shut_on([]), today).0.map(visit => {
     names = visit.jobs.map(each => each.service) + visit.covered.map(each => "({each.service})")
     "{visit.day} in {visit.earliest}-{visit.latest}: {names.join(" ")}"
   })
@@ -47,7 +57,7 @@ test "a major service covers nothing on other equipment" {
 type Small = Int where 0 <= it <= 3
 type Draft { opens: Small, more: Small, length: Small, level: Small, is_spare: Bool }
 
-test "no choice of days needs fewer visits" (drafts: List<Draft>) {
+test "no choice of open days needs fewer visits" (drafts: List<Draft>, shut: List<(Small, Small)>) {
   // On each of two machines, a service includes all those of a lower level.
   jobs = List.filled_by(drafts.size, at => {
     draft = drafts[at]
@@ -62,11 +72,21 @@ test "no choice of days needs fewer visits" (drafts: List<Draft>) {
     }
   })
 
+  // It's tried with every day open, and with some shut. Blocked jobs need no visit, and cover
+  // nothing.
+  shut_days: List<Day> = if each(false, true) { shut.map(((a, b)) => a + b) } else { [] }
+  possible = jobs.filter(need => {
+    List
+      .filled_by(8, day => day)
+      .any(day => need.due.earliest <= day <= need.due.latest and not shut_days.has(day))
+  })
+
   var fewest = 8
   for chosen in 0..256 {
     days = List.filled_by(8, day => day).filter(day => ((chosen >> day) & 1) == 1)
-    is_enough = jobs.all(need => {
-      jobs.any(work => {
+    if days.any(day => shut_days.has(day)) { continue }
+    is_enough = possible.all(need => {
+      possible.any(work => {
         work.equipment == need.equipment
           and (work.service == need.service or work.includes.has(need.service))
           and days.any(day => work.due.earliest <= day <= min(work.due.latest, need.due.latest))
@@ -76,5 +96,5 @@ test "no choice of days needs fewer visits" (drafts: List<Draft>) {
     if is_enough { fewest = min(fewest, days.size) }
   }
 
-  expect gather("Leeds", jobs, 0).size == fewest
+  expect gather("Leeds", jobs, shut_on(shut_days), 0).0.size == fewest
 }

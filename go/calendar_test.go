@@ -2,6 +2,7 @@ package duelist
 
 import (
 	"errors"
+	"reflect"
 	"slices"
 	"testing"
 	"time"
@@ -79,5 +80,20 @@ func TestARefusedCalendarHasItsErrorAndChangesNothing(t *testing.T) {
 	}
 	if got := shutDays(t, r, "York"); !slices.Equal(got, []Day{2, 3, 9, 10}) {
 		t.Errorf("got %d", got)
+	}
+}
+
+func TestEveryPartOfBlockedWorkArrives(t *testing.T) {
+	r := emptyRegister(t)
+	must(t,
+		r.SetCalendar("York", Calendar{ShutWeekdays: weekend}),
+		r.AddEquipment("door", "York", 0),
+		r.AddService("door", Service{Name: "check", Days: 16, GraceDays: 1}))
+
+	check, friday := Job{"York", "door", "check", nil, 0, 16, ByDays, 16, 17}, Day(15)
+	for today, want := range map[Day]Blocked{1: {check, &friday, 18}, 16: {check, nil, 18}} {
+		if got, err := r.Plan(today, 30); err != nil || !reflect.DeepEqual(got, Plan{Blocked: []Blocked{want}}) {
+			t.Errorf("got  %+v and %v\nwant %+v", got, err, want)
+		}
 	}
 }

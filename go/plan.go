@@ -12,6 +12,7 @@ import (
 type Plan struct {
 	Overdue []Job     // Jobs whose windows have closed, oldest first.
 	Visits  []Visit   // In order of day, and then of branch.
+	Blocked []Blocked // In the order that their windows close.
 	Undated []Undated // Services with only an hours limit, and no recent use to project from.
 }
 
@@ -19,7 +20,7 @@ type Plan struct {
 type Visit struct {
 	Branch           string
 	Day              Day   // The day that's proposed.
-	Earliest, Latest Day   // Any day in this range would also do.
+	Earliest, Latest Day   // These are open, and any open day between would also do. See IsOpen.
 	Jobs             []Job // The work to order.
 	Covered          []Job // Services that need no work of their own, since one of Jobs includes them.
 }
@@ -32,6 +33,13 @@ type Job struct {
 	Due                        Day
 	Cause                      Cause
 	Earliest, Latest           Day // Its allowed window, including both days.
+}
+
+// Blocked is a service that isn't overdue, but has no open day left in its window.
+type Blocked struct {
+	Job
+	OpenBefore *Day // The last open day before its window, or nil if that's past or isn't after CountsFrom.
+	OpenAfter  Day  // The first open day after its window.
 }
 
 // Undated names a service that has no due day yet.
@@ -58,8 +66,8 @@ func (c Cause) String() string {
 	return fmt.Sprintf("Cause(%d)", uint8(c))
 }
 
-// Plan returns the overdue work and the proposed visits, going by the records up to today. Running
-// hours are projected from the use in the recentDays before each meter's latest reading.
+// Plan returns the overdue work, the proposed visits and the blocked work, going by the records up to
+// today. Running hours are projected from the use in the recentDays before each meter's latest reading.
 func (r *Register) Plan(today Day, recentDays int) (Plan, error) {
 	var plan Plan
 	var refused error
@@ -78,6 +86,7 @@ func (r *Register) Plan(today Day, recentDays int) (Plan, error) {
 		plan = Plan{
 			Overdue: copyList(&value.overdue.data, value.overdue.size, copyJob),
 			Visits:  copyList(&value.visits.data, value.visits.size, copyVisit),
+			Blocked: copyList(&value.blocked.data, value.blocked.size, copyBlocked),
 			Undated: copyList(&value.undated.data, value.undated.size, copyUndated),
 		}
 		return C.duelist_try_drop_Plan(&s.heap, value)
@@ -111,6 +120,15 @@ func copyJob(job *C.duelist_Job) Job {
 		Earliest:   Day(job.due.earliest),
 		Latest:     Day(job.due.latest),
 	}
+}
+
+func copyBlocked(entry *C.duelist_Blocked) Blocked {
+	blocked := Blocked{Job: copyJob(&entry.job), OpenAfter: Day(entry.open_after)}
+	if entry.open_before.is_some {
+		day := Day(entry.open_before.value)
+		blocked.OpenBefore = &day
+	}
+	return blocked
 }
 
 func copyUndated(item *C.duelist_Undated) Undated {

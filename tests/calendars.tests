@@ -1,6 +1,7 @@
-// Sets calendars through the register's own calls. Day 0 is a Thursday, so days 2 and 3 are a
-// weekend.
+// Sets calendars and plans around them, through the register's own calls. Day 0 is a Thursday, so
+// days 2 and 3 are a weekend.
 
+import ../core/visits { Job }
 import ../duelist { NewClosure, NewService, Register }
 
 const weekend: List<Int> = [6, 0]
@@ -89,4 +90,87 @@ test "six weekdays may be shut, and a closure may take the whole calendar" {
   expect register.is_open("A", 0)
   register.set_holidays([closed(-719_528, 2_932_896)])
   expect not register.is_open("B", each(-719_528, 0, 2_932_896))
+}
+
+fn name_of(job: Job) -> Text { "{job.equipment} {job.service}" }
+
+// Shows each visit with the days that it proposes and offers, and then the blocked work.
+fn outline(register: Register, today: Int = 1) -> List<Text> {
+  plan = register.plan(today, 30)
+  visits = plan.visits.map(visit => {
+    work = visit.jobs.map(job => name_of(job)) + visit.covered.map(job => "({name_of(job)})")
+    "{visit.branch} {visit.day} in {visit.earliest}-{visit.latest}: {work.join(", ")}"
+  })
+
+  visits + plan.blocked.map(entry => {
+    before = entry.open_before.map(day => "{day} or ") else ""
+    "blocked {name_of(entry.job)}: {before}{entry.open_after}"
+  })
+}
+
+test "a visit offers and proposes only open days, and no window changes" {
+  var register = shut_at_weekends()
+  add_door(edit register, "a", every_days(16, 6, 8))
+  add_door(edit register, "b", every_days(16, 6, 8), "B")
+  at_b = "B 16 in 10-24: b check"
+  expect outline(register) == ["A 15 in 11-22: a check", at_b]
+
+  register.set_holidays([closed(15, 15)])
+  expect outline(register) == ["A 14 in 11-22: a check", at_b]
+  expect not register.is_open("B", 15) and register.is_open("B", 16)
+
+  register.set_calendar("A", weekend, [closed(11, 14)])
+  expect outline(register) == [at_b, "A 18 in 18-22: a check"]
+  jobs = register.plan(1, 30).visits.flat_map(visit => visit.jobs)
+  expect jobs.map(job => (job.due.earliest, job.due.day, job.due.latest))
+    == [(10, 16, 24), (10, 16, 24)]
+}
+
+test "windows that share only a shut day don't share a visit" {
+  var register = shut_at_weekends()
+  add_door(edit register, "early", every_days(16, early_days: 3))
+  add_door(edit register, "late", every_days(16, grace_days: 3))
+  expect outline(register) == ["A 15 in 13-15: early check", "A 18 in 18-19: late check"]
+
+  register.set_calendar("A", [], [])
+  expect outline(register) == ["A 16 in 16-16: early check, late check"]
+}
+
+test "a service with no open day in its window is blocked, but may still be done" {
+  var register = shut_at_weekends()
+  add_door(edit register, "door", every_days(16, grace_days: 1))
+  expect outline(register, each(1, 15)) == ["blocked door check: 15 or 18"]
+  expect outline(register, each(16, 17)) == ["blocked door check: 18"]
+  expect register.plan(18, 30).overdue.map(job => name_of(job)) == ["door check"]
+  expect register.complete("door", "check", 16, none) succeeds
+}
+
+test "a service is blocked once the open days of its window have passed" {
+  var register = shut_at_weekends()
+  add_door(edit register, "door", every_days(16, 5, 1))
+  expect outline(register, 15) == ["A 15 in 15-15: door check"]
+  expect outline(register, 16) == ["blocked door check: 18"]
+}
+
+test "blocked work is in the order that its windows close, and isn't sent back to its last reset" {
+  var register = shut_at_weekends()
+  register.set_calendar("B", weekend, [])
+  add_door(edit register, "a", every_days(2, grace_days: 1), since: 14)
+  add_door(edit register, "b", every_days(1), "B", since: 15)
+  add_door(edit register, "c", every_days(9))
+  expect outline(register)
+    == ["blocked c check: 8 or 11", "blocked b check: 18", "blocked a check: 15 or 18"]
+}
+
+// The generator's major service includes its oil.
+fn add_generator(edit register: Register, oil: NewService, major: NewService) {
+  register.add_equipment("gen", "A", 0, none)
+  register.add_service("gen", NewService { ..oil, name: "oil" })
+  register.add_service("gen", NewService { ..major, name: "major", includes: ["oil"] })
+}
+
+test "a blocked service covers nothing" {
+  var register = shut_at_weekends()
+  add_generator(edit register, every_days(20, early_days: 7), every_days(16))
+  expect outline(register) == ["A 20 in 13-20: gen oil", "blocked gen major: 15 or 18"]
 }
