@@ -75,7 +75,7 @@ pub fn gather(branch: Str, jobs: [Job], open: OpenDays, today: Day) -> (List<Vis
     times_in(result.0, job) + result.1.count_of(job) == jobs.count_of(job)
   }
 
-  blocked = jobs.filter(job => is_blocked(job, open, today))
+  var blocked = jobs.filter(job => is_blocked(job, open, today))
   var waiting = jobs.filter(job => not is_blocked(job, open, today)), visits = List<Visit>()
 
   // A major service includes more than any of its minor ones, so this puts it ahead of them.
@@ -87,7 +87,9 @@ pub fn gather(branch: Str, jobs: [Job], open: OpenDays, today: Day) -> (List<Vis
 
     decreases waiting.size
 
-    visits.push(take_visit(branch, edit waiting, open, today))
+    var visit = take_visit(branch, edit waiting, open, today)
+    cover_blocked(edit visit, edit blocked, open, today)
+    visits.push(visit)
   }
 
   (visits, blocked)
@@ -142,6 +144,41 @@ fn take_visit(branch: Str, edit waiting: List<Job>, open: OpenDays, today: Day) 
   // It aims for the first due day, so that grace is only used when that saves a trip.
   earliest = open.first_from(opens)
   Visit { branch, day: max(open.last_up_to(first_due), earliest), earliest, latest, jobs, covered }
+}
+
+// Covers each blocked job that the visit's work includes, if the visit can come before that job's
+// window closes. Its work is settled by now, so ending it sooner changes no other visit.
+fn cover_blocked(edit visit: Visit, edit blocked: List<Job>, open: OpenDays, today: Day) {
+  proved require keeps_windows(visit, today) and keeps_calendar(visit, open)
+  proved require every job in blocked {
+    job.branch == visit.branch and is_blocked(job, open, today)
+  }
+
+  claim visit.branch == (old visit).branch and visit.jobs == (old visit).jobs
+  claim keeps_windows(visit, today) and keeps_calendar(visit, open)
+  claim every job in blocked { job.branch == visit.branch and is_blocked(job, open, today) }
+  claim every job: Job {
+    visit.covered.count_of(job) + blocked.count_of(job)
+      == (old visit).covered.count_of(job) + (old blocked).count_of(job)
+  }
+
+  var left = List<Job>()
+  for at, job in blocked {
+    invariant every each: Job {
+      visit.covered.count_of(each) + left.count_of(each)
+        == (old visit).covered.count_of(each) + blocked[..at].count_of(each)
+    }
+
+    if visit.earliest <= job.due.latest and visit.jobs.any(major => covers(major, job)) {
+      visit.latest = min(visit.latest, open.last_up_to(job.due.latest))
+      visit.day = min(visit.day, visit.latest)
+      visit.covered.push(job)
+    } else {
+      left.push(job)
+    }
+  }
+
+  blocked = left
 }
 
 fn covers(major: Job, minor: Job) -> Bool {

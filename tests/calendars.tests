@@ -174,3 +174,29 @@ test "a blocked service covers nothing" {
   add_generator(edit register, every_days(20, early_days: 7), every_days(16))
   expect outline(register) == ["A 20 in 13-20: gen oil", "blocked gen major: 15 or 18"]
 }
+
+test "a service that would be blocked is covered by a visit that can come before its window ends" {
+  (early_days, expected) = each<(Int, List<Text>)>(
+    (7, ["A 15 in 13-15: gen major, (gen oil)"]),
+    (5, ["A 15 in 15-15: gen major, (gen oil)"]),
+    (4, ["A 20 in 18-20: gen major", "blocked gen oil: 15 or 18"]),
+    (2, ["A 20 in 18-20: gen major", "blocked gen oil: 15 or 18"]),
+  )
+
+  var register = shut_at_weekends()
+  add_generator(edit register, every_days(16), every_days(20, early_days))
+  expect outline(register) == expected
+}
+
+test "a visit that ends before a blocked service's window covers it, and keeps its days" {
+  var register = shut_at_weekends()
+  add_generator(edit register, every_days(16), every_days(7, 2, 1))
+  expect outline(register) == ["A 7 in 5-8: gen major, (gen oil)"]
+}
+
+test "visits are grouped before they cover blocked work" {
+  var register = shut_at_weekends()
+  add_generator(edit register, every_days(16), every_days(20, early_days: 7))
+  add_door(edit register, "door", every_days(19))
+  expect outline(register) == ["A 19 in 19-19: gen major, door check", "blocked gen oil: 15 or 18"]
+}
