@@ -314,6 +314,15 @@ export fn Register.plan(self, today: Int, recent_days: Int) -> Plan fails Proble
     }
   }
 
+  // Overdue work waits no longer than it has to.
+  claim if succeeds {
+    every visit in result.visits {
+      if visit.overdue.size > 0 or any minor in visit.covered { minor.due.latest < today } {
+        every day in today..visit.latest { not @calendars.is_open(visit.branch, day) }
+      }
+    }
+  }
+
   // No job is offered before the day that it counts from, or on it unless it falls due then.
   claim if succeeds {
     every visit in result.visits {

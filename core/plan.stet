@@ -1,11 +1,13 @@
-// Sorts every service of every machine into overdue work, visits, blocked work, and those with no
-// date yet.
+// Sorts every service of every machine into visits, blocked work, and those with no date yet, and
+// lists those that are overdue.
 
 import ./due { next_due }
 import ./equipment { Equipment }
 import ./open_days { OpenDays, Openings }
 import ./units { Day, Period }
-import ./visits { Job, Visit, gather, is_blocked, keeps_calendar, keeps_windows, times_in }
+import ./visits {
+  Job, Visit, catches_up, gather, is_blocked, keeps_calendar, keeps_windows, times_in,
+}
 
 // A service that has only an hours limit, on a machine with no recent use to project from.
 pub data Undated { branch: Text, equipment: Text, service: Text }
@@ -14,8 +16,9 @@ pub data Undated { branch: Text, equipment: Text, service: Text }
 // earlier one is left out unless it's today or later, and after the day that the job counts from.
 pub data Blocked { job: Job, open_before: Int?, open_after: Int }
 
-// `overdue` has the jobs whose windows have closed, oldest first. `visits` is in order of day and
-// then of branch, and `blocked` is in the order that its windows close.
+// `overdue` has the jobs whose windows have closed, oldest first, and each is also in a visit.
+// `visits` is in order of day and then of branch, and `blocked` is in the order that its windows
+// close.
 pub data Plan {
   overdue: List<Job>,
   visits: List<Visit>,
@@ -33,21 +36,27 @@ pub fn make_plan(
 
   claim every visit in result.visits { keeps_windows(visit, today) }
   claim every visit in result.visits { keeps_calendar(visit, openings.at(visit.branch)) }
+  claim every visit in result.visits { catches_up(visit, openings.at(visit.branch), today) }
   claim every job in result.overdue { job.due.latest < today }
   claim every entry in result.blocked { is_explained(entry, openings.at(entry.job.branch), today) }
 
   // No job is lost, repeated or made up.
-  claim every job: Job {
-    result.overdue.count_of(job) + times_planned(result, job) == listed.0.count_of(job)
-  }
+  claim every job: Job { times_planned(result, job) == listed.0.count_of(job) }
 
   claim result.undated == listed.1
 
   // Each of the fleet's services is listed just once, and nothing else is.
   claim every job: Job {
-    result.overdue.count_of(job) + times_planned(result, job)
-      == once_if(is_next_job(job, fleet, today, recent_days))
+    times_planned(result, job) == once_if(is_next_job(job, fleet, today, recent_days))
   }
+
+  // The overdue list has each service whose window has closed, and a visit has each of those too.
+  claim every job: Job {
+    result.overdue.count_of(job)
+      == once_if(is_next_job(job, fleet, today, recent_days) and job.due.latest < today)
+  }
+
+  claim every job in result.overdue { times_in(result.visits, job) == 1 }
 
   claim every item: Undated {
     result.undated.count_of(item) == once_if(has_no_date(item, fleet, today, recent_days))
@@ -56,7 +65,7 @@ pub fn make_plan(
   (jobs, undated) = list_jobs(fleet, today, recent_days)
   var overdue = jobs.filter(job => job.due.latest < today)
   overdue.sort_by(job => job.due.latest)
-  (visits, blocked) = visit_branches(jobs.filter(job => job.due.latest >= today), openings, today)
+  (visits, blocked) = visit_branches(jobs, openings, today)
   Plan {
     overdue,
     visits,
@@ -132,10 +141,9 @@ spec fn has_no_date(
 
 // Returns the visits, and the jobs that are blocked.
 fn visit_branches(jobs: [Job], openings: Openings, today: Day) -> (List<Visit>, List<Job>) {
-  proved require every job in jobs { job.due.latest >= today }
-
   claim every visit in result.0 { keeps_windows(visit, today) }
   claim every visit in result.0 { keeps_calendar(visit, openings.at(visit.branch)) }
+  claim every visit in result.0 { catches_up(visit, openings.at(visit.branch), today) }
   claim every job in result.1 { is_blocked(job, openings.at(job.branch), today) }
   claim every job: Job {
     times_in(result.0, job) + result.1.count_of(job) == jobs.count_of(job)

@@ -17,7 +17,7 @@ fn plan_for(fleet: Map<Text, Equipment>, today: Day) -> Plan {
 
 fn outline(plan: Plan) -> List<Text> {
   plan.overdue.map(job => "overdue {job.equipment}") + plan.visits.map(
-    visit => "{visit.day} {visit.branch} {visit.jobs.map(job => job.equipment).join(" ")}"
+    visit => "{visit.day} {visit.branch} {(visit.overdue + visit.jobs).map(job => job.equipment).join(" ")}"
   )
 }
 
@@ -29,8 +29,9 @@ test "each branch gets its own visits, in order of day" {
 
 test "work is overdue from the day after its window closes, oldest first" {
   expect outline(plan_for(doors(), 12)) == ["12 Leeds b", "12 York a c"]
-  expect outline(plan_for(doors(), 13)) == ["overdue c", "13 Leeds b", "13 York a"]
-  expect outline(plan_for(doors(), 15)) == ["overdue c", "overdue a", "overdue b"]
+  expect outline(plan_for(doors(), 13)) == ["overdue c", "13 Leeds b", "13 York c a"]
+  expect outline(plan_for(doors(), 15))
+    == ["overdue c", "overdue a", "overdue b", "15 Leeds b", "15 York a c"]
 }
 
 test "a service with no date is still listed" {

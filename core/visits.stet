@@ -16,12 +16,16 @@ pub data Job {
 }
 
 // A trip to a branch, proposed for `day`. Any open day from `earliest` to `latest` would also do.
-// `covered` has the services that need no work of their own, because one of `jobs` includes them.
+// Its work is `overdue` and `jobs`. `covered` has the services that need no work of their own,
+// because that work includes them. A catch-up visit has all of its branch's overdue services, in
+// `overdue` or `covered`, and offers just the first open day from today on.
 pub data Visit {
   branch: Text,
   day: Int,
   earliest: Int,
   latest: Int,
+  is_catch_up: Bool,
+  overdue: List<Job>,
   jobs: List<Job>,
   covered: List<Job>,
 }
@@ -29,7 +33,8 @@ pub data Visit {
 // The rules for a visit, which hold on every day that it offers.
 pub spec fn keeps_windows(visit: Visit, today: Int) -> Bool {
   today <= visit.earliest <= visit.day <= visit.latest
-    and visit.jobs.size > 0
+    and visit.overdue.size + visit.jobs.size > 0
+    and (every late in visit.overdue { late.branch == visit.branch and late.due.latest < today })
     and (every job in visit.jobs {
       job.branch == visit.branch
         and job.due.earliest <= visit.earliest
@@ -37,11 +42,24 @@ pub spec fn keeps_windows(visit: Visit, today: Int) -> Bool {
     })
     and (every minor in visit.covered {
       minor.branch == visit.branch
-        and visit.latest <= minor.due.latest
-        and any major in visit.jobs {
-          major.equipment == minor.equipment and major.includes.has(minor.service)
-        }
+        and (minor.due.latest < today or visit.latest <= minor.due.latest)
+        and (is_included(minor, visit.overdue) or is_included(minor, visit.jobs))
     })
+}
+
+spec fn is_included(minor: Job, work: [Job]) -> Bool {
+  any major in work {
+    major.equipment == minor.equipment and major.includes.has(minor.service)
+  }
+}
+
+// A visit that has an overdue service says so, and offers just the first open day from today on.
+pub spec fn catches_up(visit: Visit, open: OpenDays, today: Int) -> Bool {
+  visit.is_catch_up
+      == (visit.overdue.size > 0 or any minor in visit.covered { minor.due.latest < today })
+    and if visit.is_catch_up {
+      every day in today..visit.latest { not open.has(day) }
+    }
 }
 
 // A visit offers the open days from its first to its last, so these are all that could be shut.
@@ -59,17 +77,20 @@ pub fn is_blocked(job: Job, open: OpenDays, today: Day) -> Bool {
 }
 
 pub spec fn times_in(visits: [Visit], job: Job) -> Int {
-  visits.sum(visit => visit.jobs.count_of(job) + visit.covered.count_of(job))
+  visits.sum(
+    visit => visit.overdue.count_of(job) + visit.jobs.count_of(job) + visit.covered.count_of(job)
+  )
 }
 
 // Returns the visits in order of their days, and the jobs that are blocked.
 pub fn gather(branch: Str, jobs: [Job], open: OpenDays, today: Day) -> (List<Visit>, List<Job>) {
-  proved require every job in jobs { job.branch == branch and job.due.latest >= today }
+  proved require every job in jobs { job.branch == branch }
 
   claim every visit in result.0 {
     visit.branch == branch and keeps_windows(visit, today) and keeps_calendar(visit, open)
   }
 
+  claim every visit in result.0 { catches_up(visit, open, today) }
   claim every job in result.1 { job.branch == branch and is_blocked(job, open, today) }
   claim every job: Job {
     times_in(result.0, job) + result.1.count_of(job) == jobs.count_of(job)
@@ -96,38 +117,45 @@ pub fn gather(branch: Str, jobs: [Job], open: OpenDays, today: Day) -> (List<Vis
 }
 
 // Some visit has to come by the last open day of the first window to close. Making it that late
-// lets it take every job that an earlier one could, which is why no plan has fewer visits.
+// lets it take every job that an earlier one could, which is why no plan has fewer visits. If that
+// window has closed already, this is the catch-up visit, which comes as soon as it can.
 fn take_visit(branch: Str, edit waiting: List<Job>, open: OpenDays, today: Day) -> Visit {
   proved require waiting.size > 0
-  proved require every job in waiting { job.branch == branch and job.due.latest >= today }
-  proved require every job in waiting { not is_blocked(job, open, today) }
+  proved require every job in waiting { job.branch == branch and not is_blocked(job, open, today) }
 
   claim result.branch == branch and keeps_windows(result, today) and keeps_calendar(result, open)
+  claim catches_up(result, open, today)
   claim waiting.size < old waiting.size
-  claim every job in waiting { job.branch == branch and job.due.latest >= today }
-  claim every job in waiting { not is_blocked(job, open, today) }
+  claim every job in waiting { job.branch == branch and not is_blocked(job, open, today) }
   claim every job: Job {
-    result.jobs.count_of(job) + result.covered.count_of(job) + waiting.count_of(job)
+    result.overdue.count_of(job)
+        + result.jobs.count_of(job)
+        + result.covered.count_of(job)
+        + waiting.count_of(job)
       == (old waiting).count_of(job)
   }
 
   closes = waiting.map(job => job.due.latest).min() else panic("a job is waiting")
-  latest = open.last_up_to(closes)
+  is_catch_up = closes < today
+  latest = if is_catch_up { open.first_from(today) } else { open.last_up_to(closes) }
   var opens: WindowDay = today, first_due = closes
-  var jobs = List<Job>(), covered = List<Job>(), left = List<Job>()
+  var overdue = List<Job>(), jobs = List<Job>(), covered = List<Job>(), left = List<Job>()
   for at, job in waiting {
     invariant today <= opens <= latest and first_due <= closes
-    invariant jobs.size + covered.size + left.size == at
-    invariant jobs.size > 0 or every seen in waiting[..at] { seen.due.earliest > latest }
+    invariant overdue.size + jobs.size + covered.size + left.size == at
+    invariant overdue.size + jobs.size > 0
+      or every seen in waiting[..at] { seen.due.earliest > latest }
 
-    // Each job so far is in just one of the three lists.
+    // Each job so far is in just one of the four lists.
     invariant every each: Job {
-      jobs.count_of(each) + covered.count_of(each) + left.count_of(each)
+      overdue.count_of(each) + jobs.count_of(each) + covered.count_of(each) + left.count_of(each)
         == waiting[..at].count_of(each)
     }
 
-    if jobs.any(major => covers(major, job)) {
+    if covers(overdue, job) or covers(jobs, job) {
       covered.push(job)
+    } else if job.due.latest < today {
+      overdue.push(job)
     } else if job.due.earliest <= latest {
       opens = max(opens, job.due.earliest)
       jobs.push(job)
@@ -143,19 +171,23 @@ fn take_visit(branch: Str, edit waiting: List<Job>, open: OpenDays, today: Day) 
 
   // It aims for the first due day, so that grace is only used when that saves a trip.
   earliest = open.first_from(opens)
-  Visit { branch, day: max(open.last_up_to(first_due), earliest), earliest, latest, jobs, covered }
+  day = max(open.last_up_to(first_due), earliest)
+  Visit { branch, day, earliest, latest, is_catch_up, overdue, jobs, covered }
 }
 
 // Covers each blocked job that the visit's work includes, if the visit can come before that job's
 // window closes. Its work is settled by now, so ending it sooner changes no other visit.
 fn cover_blocked(edit visit: Visit, edit blocked: List<Job>, open: OpenDays, today: Day) {
   proved require keeps_windows(visit, today) and keeps_calendar(visit, open)
+  proved require catches_up(visit, open, today)
   proved require every job in blocked {
     job.branch == visit.branch and is_blocked(job, open, today)
   }
 
-  claim visit.branch == (old visit).branch and visit.jobs == (old visit).jobs
+  claim visit.branch == (old visit).branch
+  claim visit.overdue == (old visit).overdue and visit.jobs == (old visit).jobs
   claim keeps_windows(visit, today) and keeps_calendar(visit, open)
+  claim catches_up(visit, open, today)
   claim every job in blocked { job.branch == visit.branch and is_blocked(job, open, today) }
   claim every job: Job {
     visit.covered.count_of(job) + blocked.count_of(job)
@@ -169,7 +201,8 @@ fn cover_blocked(edit visit: Visit, edit blocked: List<Job>, open: OpenDays, tod
         == (old visit).covered.count_of(each) + blocked[..at].count_of(each)
     }
 
-    if visit.earliest <= job.due.latest and visit.jobs.any(major => covers(major, job)) {
+    if visit.earliest <= job.due.latest
+        and (covers(visit.overdue, job) or covers(visit.jobs, job)) {
       visit.latest = min(visit.latest, open.last_up_to(job.due.latest))
       visit.day = min(visit.day, visit.latest)
       visit.covered.push(job)
@@ -181,6 +214,6 @@ fn cover_blocked(edit visit: Visit, edit blocked: List<Job>, open: OpenDays, tod
   blocked = left
 }
 
-fn covers(major: Job, minor: Job) -> Bool {
-  major.equipment == minor.equipment and major.includes.has(minor.service)
+fn covers(work: [Job], minor: Job) -> Bool {
+  work.any(major => major.equipment == minor.equipment and major.includes.has(minor.service))
 }

@@ -8,9 +8,10 @@ import (
 	"unsafe"
 )
 
-// Plan lists the next occurrence of every service in the register, each in exactly one place.
+// Plan lists the next occurrence of every service in the register, each in exactly one of Visits,
+// Blocked and Undated.
 type Plan struct {
-	Overdue []Job     // Jobs whose windows have closed, oldest first.
+	Overdue []Job     // Jobs whose windows have closed, oldest first. Each is also in a catch-up visit.
 	Visits  []Visit   // In order of day, and then of branch.
 	Blocked []Blocked // In the order that their windows close.
 	Undated []Undated // Services with only an hours limit, and no recent use to project from.
@@ -21,8 +22,10 @@ type Visit struct {
 	Branch           string
 	Day              Day   // The day that's proposed.
 	Earliest, Latest Day   // These are open, and any open day between would also do. See IsOpen.
-	Jobs             []Job // The work to order.
-	Covered          []Job // Services that need no work of their own, since one of Jobs includes them.
+	CatchUp          bool  // It has the branch's overdue services, and offers just its first open day.
+	Overdue          []Job // The overdue work to order.
+	Jobs             []Job // The other work to order. A catch-up visit may have none.
+	Covered          []Job // Services, overdue or not, that need no work of their own, since that work includes them.
 }
 
 // Job is the next time that a service is needed.
@@ -103,6 +106,8 @@ func copyVisit(visit *C.duelist_Visit) Visit {
 		Day:      Day(visit.day),
 		Earliest: Day(visit.earliest),
 		Latest:   Day(visit.latest),
+		CatchUp:  bool(visit.is_catch_up),
+		Overdue:  copyList(&visit.overdue.data, visit.overdue.size, copyJob),
 		Jobs:     copyList(&visit.jobs.data, visit.jobs.size, copyJob),
 		Covered:  copyList(&visit.covered.data, visit.covered.size, copyJob),
 	}

@@ -27,7 +27,10 @@ func TestEveryPartOfAPlanArrives(t *testing.T) {
 	annual := Job{"Leeds", "gen", "annual", []string{"oil"}, start, start + 365, ByDays, start + 335, start + 365}
 	want := Plan{
 		Overdue: []Job{filter},
-		Visits:  []Visit{{"Leeds", start + 338, start + 335, start + 341, []Job{annual}, []Job{oil}}},
+		Visits: []Visit{
+			{"Århus", start + 330, start + 330, start + 330, true, []Job{filter}, nil, nil},
+			{"Leeds", start + 338, start + 335, start + 341, false, nil, []Job{annual}, []Job{oil}},
+		},
 		Undated: []Undated{{"Århus", "cooler", "fan"}},
 	}
 	if !reflect.DeepEqual(got, want) {
@@ -56,7 +59,9 @@ func TestEveryPartOfAServiceArrives(t *testing.T) {
 		{"Leeds", "gen", " Ölfilter\x00", nil, done, done + 30, ByDays, done + 30, done + 30},
 		{"Leeds", "gen", "annual", []string{"oil", " Ölfilter\x00"}, done, done + 70_000, ByDays, done + 69_940, done + 70_400},
 	}
-	if !reflect.DeepEqual(got, Plan{Overdue: want}) {
+	today := start + 80_000
+	visit := Visit{"Leeds", today, today, today, true, []Job{want[3], want[0]}, nil, want[1:3]}
+	if !reflect.DeepEqual(got, Plan{Overdue: want, Visits: []Visit{visit}}) {
 		t.Errorf("got  %+v\nwant %+v", got, want)
 	}
 }

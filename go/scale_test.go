@@ -33,9 +33,9 @@ func planFleet(t *testing.T, branches, machines, weeks int) {
 	must(t, err)
 	t.Logf("loaded in %v, and planned %d visits in %v", loaded.Sub(began), len(plan.Visits), time.Since(loaded))
 
-	listed := len(plan.Overdue)
+	listed := 0
 	for _, visit := range plan.Visits {
-		listed += len(visit.Jobs) + len(visit.Covered)
+		listed += len(visit.Overdue) + len(visit.Jobs) + len(visit.Covered)
 		for _, job := range visit.Jobs {
 			if job.Branch != visit.Branch || visit.Day < job.Earliest || visit.Day > job.Latest {
 				t.Fatalf("%+v is in a visit to %s on %v", job, visit.Branch, visit.Day)

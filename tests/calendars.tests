@@ -98,14 +98,21 @@ fn name_of(job: Job) -> Text { "{job.equipment} {job.service}" }
 fn outline(register: Register, today: Int = 1) -> List<Text> {
   plan = register.plan(today, 30)
   visits = plan.visits.map(visit => {
-    work = visit.jobs.map(job => name_of(job)) + visit.covered.map(job => "({name_of(job)})")
-    "{visit.branch} {visit.day} in {visit.earliest}-{visit.latest}: {work.join(", ")}"
+    work = visit.overdue.map(job => "overdue {name_of(job)}")
+      + visit.jobs.map(job => name_of(job))
+      + visit.covered.map(job => "({name_of(job)})")
+    kind = if visit.is_catch_up { ", catch-up" } else { "" }
+    "{visit.branch} {visit.day} in {visit.earliest}-{visit.latest}{kind}: {work.join(", ")}"
   })
 
   visits + plan.blocked.map(entry => {
     before = entry.open_before.map(day => "{day} or ") else ""
     "blocked {name_of(entry.job)}: {before}{entry.open_after}"
   })
+}
+
+fn overdue(register: Register, today: Int) -> List<Text> {
+  register.plan(today, 30).overdue.map(job => name_of(job))
 }
 
 test "a visit offers and proposes only open days, and no window changes" {
@@ -141,7 +148,8 @@ test "a service with no open day in its window is blocked, but may still be done
   add_door(edit register, "door", every_days(16, grace_days: 1))
   expect outline(register, each(1, 15)) == ["blocked door check: 15 or 18"]
   expect outline(register, each(16, 17)) == ["blocked door check: 18"]
-  expect register.plan(18, 30).overdue.map(job => name_of(job)) == ["door check"]
+  expect overdue(register, 18) == ["door check"]
+  expect outline(register, 18) == ["A 18 in 18-18, catch-up: overdue door check"]
   expect register.complete("door", "check", 16, none) succeeds
 }
 
@@ -199,4 +207,54 @@ test "visits are grouped before they cover blocked work" {
   add_generator(edit register, every_days(16), every_days(20, early_days: 7))
   add_door(edit register, "door", every_days(19))
   expect outline(register) == ["A 19 in 19-19: gen major, door check", "blocked gen oil: 15 or 18"]
+}
+
+test "overdue work gets a visit on the first open day, with the jobs whose windows have that day" {
+  var register = shut_at_weekends()
+  add_generator(edit register, every_days(180, 14, 7), every_days(365))
+  register.complete("gen", "oil", 190, none)
+  add_door(edit register, "first", every_days(90, 10), since: 280)
+  add_door(edit register, "second", every_days(90, 10), since: 289)
+  expect overdue(register, 366) == ["gen major"]
+  expect outline(register, 366) == [
+    "A 368 in 368-368, catch-up: overdue gen major, first check, (gen oil)",
+    "A 379 in 369-379: second check",
+  ]
+}
+
+test "an overdue service is covered by a job or by other overdue work, with no calendar" {
+  var register = Register.new()
+  add_generator(edit register, every_days(10), every_days(30, 20))
+  expect overdue(register, 12) == ["gen oil"]
+  expect outline(register, 12) == ["A 12 in 12-12, catch-up: gen major, (gen oil)"]
+  expect overdue(register, 31) == ["gen oil", "gen major"]
+  expect outline(register, 31) == ["A 31 in 31-31, catch-up: overdue gen major, (gen oil)"]
+}
+
+test "an overdue service doesn't wait for a major one that's blocked or can't be done yet" {
+  var register = shut_at_weekends()
+  (days, later) = each((16, "blocked gen major: 15 or 18"), (13, "A 13 in 13-13: gen major"))
+  add_generator(edit register, every_days(10), every_days(days))
+  expect outline(register, 12) == ["A 12 in 12-12, catch-up: overdue gen oil", later]
+}
+
+test "overdue work covers a blocked service only if its window is still to close" {
+  var register = shut_at_weekends()
+  add_generator(edit register, every_days(16, grace_days: 1), every_days(10))
+  expect outline(register, 15) == ["A 15 in 15-15, catch-up: overdue gen major, (gen oil)"]
+  expect outline(register, 16)
+    == ["A 18 in 18-18, catch-up: overdue gen major", "blocked gen oil: 18"]
+}
+
+test "overdue and blocked work wait out a closure that lasts for centuries" {
+  (last, reopens) = each((1_000_000, 1_000_003), (2_932_896, 2_932_899))
+  var register = Register.new()
+  register.set_calendar("A", weekend, [closed(5, last)])
+  add_door(edit register, "first", every_days(4))
+  add_door(edit register, "second", every_days(20))
+  expect overdue(register, 6) == ["first check"]
+  expect outline(register, 6) == [
+    "A {reopens} in {reopens}-{reopens}, catch-up: overdue first check",
+    "blocked second check: {reopens}",
+  ]
 }

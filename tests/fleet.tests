@@ -95,9 +95,11 @@ fn expect_running_times(register: Register, fleet: Fleet) {
 
 // Expects each service to be listed once, with the days that its own records give.
 fn expect_services(plan: Plan, fleet: Fleet, today: Int, recent_days: Int) {
-  planned = plan.visits.flat_map(visit => visit.jobs + visit.covered)
-  expect plan.overdue.size + planned.size + plan.undated.size
-    == fleet.values().sum(machine => machine.services.size)
+  planned = plan.visits.flat_map(visit => visit.overdue + visit.jobs + visit.covered)
+  expect planned.size + plan.undated.size == fleet.values().sum(machine => machine.services.size)
+
+  late = planned.filter(job => job.due.latest < today)
+  expect plan.overdue.size == late.size and late.all(job => plan.overdue.has(job))
   for equipment, machine in fleet {
     for service in machine.services {
       (day, cause) = machine.due(service, today, recent_days) else {
@@ -130,25 +132,27 @@ fn expect_services(plan: Plan, fleet: Fleet, today: Int, recent_days: Int) {
         },
       }
 
-      listed = if expected.due.latest < today { plan.overdue } else { planned }
-      expect listed.any(job => Job { ..job, includes: job.includes.sorted() } == expected)
+      expect planned.any(job => Job { ..job, includes: job.includes.sorted() } == expected)
     }
   }
 }
 
 fn is_covered(job: Job, visit: Visit) -> Bool {
-  visit.jobs.any(major => major.equipment == job.equipment and major.includes.has(job.service))
+  (visit.overdue + visit.jobs).any(
+    major => major.equipment == job.equipment and major.includes.has(job.service)
+  )
 }
 
 fn expect_visits(visits: [Visit], today: Int) {
   for at, visit in visits {
-    served = visit.jobs + visit.covered
+    served = visit.overdue + visit.jobs + visit.covered
     expect served.all(job => job.branch == visit.branch)
     expect served.filter(job => is_covered(job, visit)) == visit.covered
 
     // It offers just the days that suit its work, and proposes the nearest to the first due day.
-    expect visit.earliest == visit.jobs.map(job => max(job.due.earliest, today)).max()
-    expect visit.latest == served.map(job => job.due.latest).min()
+    expect visit.earliest
+      == (visit.overdue + visit.jobs).map(job => max(job.due.earliest, today)).max()
+    expect visit.latest == served.map(job => max(job.due.latest, today)).min()
     expect visit.day == served.map(job => max(job.due.day, visit.earliest)).min()
     expect visit.day <= visit.latest
 

@@ -116,16 +116,17 @@ test "the register agrees with the model" (steps: List<Step>) {
 
     expect register.running_time("gen") == now.total
     plan = register.plan(now.day, recent_days)
-    planned = plan.visits.flat_map(visit => visit.jobs + visit.covered)
-    expect plan.overdue.size + planned.size + plan.undated.size == 3
+    planned = plan.visits.flat_map(visit => visit.overdue + visit.jobs + visit.covered)
+    expect planned.size + plan.undated.size == 3
     for level in Level.all {
       day = day_due(level, last[Int(level)], points) else {
         expect plan.undated.any(item => item.service == level.name)
         continue
       }
 
-      jobs = if day + grace_days < now.day { plan.overdue } else { planned }
-      expect jobs.any(job => job.service == level.name and job.due.day == day)
+      expect planned.any(job => job.service == level.name and job.due.day == day)
+      expect plan.overdue.count(job => job.service == level.name and job.due.day == day)
+        == if day + grace_days < now.day { 1 } else { 0 }
     }
   }
 }

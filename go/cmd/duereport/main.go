@@ -90,7 +90,14 @@ func show(out io.Writer, plan duelist.Plan) {
 		fmt.Fprintf(out, "Overdue at %s: %s\n", job.Branch, describe(job))
 	}
 	for _, visit := range plan.Visits {
-		fmt.Fprintf(out, "Visit %s on %v (or %v to %v)\n", visit.Branch, visit.Day, visit.Earliest, visit.Latest)
+		if visit.CatchUp {
+			fmt.Fprintf(out, "Catch-up visit to %s on %v\n", visit.Branch, visit.Day)
+		} else {
+			fmt.Fprintf(out, "Visit %s on %v (or %v to %v)\n", visit.Branch, visit.Day, visit.Earliest, visit.Latest)
+		}
+		for _, job := range visit.Overdue {
+			fmt.Fprintf(out, "  do     %s (overdue)\n", describe(job))
+		}
 		for _, job := range visit.Jobs {
 			fmt.Fprintf(out, "  do     %s\n", describe(job))
 		}

@@ -8,6 +8,8 @@ import (
 
 func TestReport(t *testing.T) {
 	const want = `Overdue at York: aircon-2 filter, due 2026-12-10 by hours
+Catch-up visit to York on 2027-01-08
+  do     aircon-2 filter, due 2026-12-10 by hours (overdue)
 Visit Leeds on 2027-01-20 (or 2027-01-16 to 2027-01-23)
   do     generator-1 annual, due 2027-02-10 by days
   do     door-1 safety check, due 2027-01-26 by days
@@ -25,6 +27,8 @@ No date yet at York: generator-2 belt
 func TestAFutureRecordIsReportedWithThePlan(t *testing.T) {
 	const want = `Refused: equipment "generator-1": the record is dated after today
 Overdue at York: aircon-2 filter, due 2026-12-10 by hours
+Catch-up visit to York on 2027-01-04
+  do     aircon-2 filter, due 2026-12-10 by hours (overdue)
 Visit Leeds on 2027-01-26 (or 2027-01-16 to 2027-01-31)
   do     generator-1 annual, due 2027-02-10 by days
   do     door-1 safety check, due 2027-01-26 by days
