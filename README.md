@@ -13,12 +13,17 @@ You need Stet, Go 1.24 or later, and a C compiler.
 The small caller, go/cmd/duereport, prints this:
 
     Overdue at York: aircon-2 filter, due 2026-12-10 by hours
-    Visit Leeds on 2027-01-20 (or 2027-01-16 to 2027-01-23)
+    Catch-up visit to York on 2027-01-08
+      do     aircon-2 filter, due 2026-12-10 by hours (overdue)
+    Visit Leeds on 2027-01-20 (or an open day from 2027-01-18 to 2027-01-22)
       do     generator-1 annual, due 2027-02-10 by days
       do     door-1 safety check, due 2027-01-26 by days
       covers generator-1 oil, due 2027-01-20 by projected hours
-    Visit York on 2027-02-28 (or 2027-02-07 to 2027-02-28)
+    Visit York on 2027-02-26 (or an open day from 2027-02-08 to 2027-02-26)
       do     aircon-2 coils, due 2027-02-28 by days
+    Blocked at Leeds: door-1 alarm test, due 2027-02-06 by days
+      open before its window on 2027-02-05
+      open after its window on 2027-02-08
     No date yet at York: generator-2 belt
 
 ## Use it

@@ -1,5 +1,5 @@
-// Duereport is a small caller. It gives the library today's date and two branches' records, and
-// prints the plan.
+// Duereport is a small caller. It gives the library today's date and two branches' calendars and
+// records, and prints the plan.
 //
 //	duereport 2027-01-08
 package main
@@ -63,7 +63,11 @@ func report(out io.Writer, date string) error {
 func load(r *duelist.Register) []error {
 	type service = duelist.Service
 	on := duelist.Date
+	weekends := duelist.Calendar{ShutWeekdays: []time.Weekday{time.Saturday, time.Sunday}}
 	return []error{
+		r.SetCalendar("Leeds", weekends),
+		r.SetCalendar("York", weekends),
+
 		r.AddMeteredEquipment("generator-1", "Leeds", on(2026, 2, 10), 0),
 		r.AddService("generator-1", service{Name: "oil", Days: 180, Running: 250 * hour, EarlyDays: 14, GraceDays: 3}),
 		r.AddService("generator-1", service{Name: "annual", Days: 365, EarlyDays: 30, Includes: []string{"oil"}}),
@@ -73,6 +77,7 @@ func load(r *duelist.Register) []error {
 
 		r.AddEquipment("door-1", "Leeds", on(2026, 10, 28)),
 		r.AddService("door-1", service{Name: "safety check", Days: 90, EarlyDays: 10, GraceDays: 5}),
+		r.AddService("door-1", service{Name: "alarm test", Days: 101, GraceDays: 1}),
 
 		r.AddMeteredEquipment("aircon-2", "York", on(2026, 9, 1), 8000*hour),
 		r.AddService("aircon-2", service{Name: "filter", Running: 500 * hour, EarlyDays: 7, GraceDays: 7}),
@@ -93,7 +98,8 @@ func show(out io.Writer, plan duelist.Plan) {
 		if visit.CatchUp {
 			fmt.Fprintf(out, "Catch-up visit to %s on %v\n", visit.Branch, visit.Day)
 		} else {
-			fmt.Fprintf(out, "Visit %s on %v (or %v to %v)\n", visit.Branch, visit.Day, visit.Earliest, visit.Latest)
+			fmt.Fprintf(out, "Visit %s on %v (or an open day from %v to %v)\n",
+				visit.Branch, visit.Day, visit.Earliest, visit.Latest)
 		}
 		for _, job := range visit.Overdue {
 			fmt.Fprintf(out, "  do     %s (overdue)\n", describe(job))
@@ -104,6 +110,13 @@ func show(out io.Writer, plan duelist.Plan) {
 		for _, job := range visit.Covered {
 			fmt.Fprintf(out, "  covers %s\n", describe(job))
 		}
+	}
+	for _, item := range plan.Blocked {
+		fmt.Fprintf(out, "Blocked at %s: %s\n", item.Branch, describe(item.Job))
+		if item.OpenBefore != nil {
+			fmt.Fprintf(out, "  open before its window on %v\n", *item.OpenBefore)
+		}
+		fmt.Fprintf(out, "  open after its window on %v\n", item.OpenAfter)
 	}
 	for _, item := range plan.Undated {
 		fmt.Fprintf(out, "No date yet at %s: %s %s\n", item.Branch, item.Equipment, item.Service)

@@ -10,12 +10,15 @@ func TestReport(t *testing.T) {
 	const want = `Overdue at York: aircon-2 filter, due 2026-12-10 by hours
 Catch-up visit to York on 2027-01-08
   do     aircon-2 filter, due 2026-12-10 by hours (overdue)
-Visit Leeds on 2027-01-20 (or 2027-01-16 to 2027-01-23)
+Visit Leeds on 2027-01-20 (or an open day from 2027-01-18 to 2027-01-22)
   do     generator-1 annual, due 2027-02-10 by days
   do     door-1 safety check, due 2027-01-26 by days
   covers generator-1 oil, due 2027-01-20 by projected hours
-Visit York on 2027-02-28 (or 2027-02-07 to 2027-02-28)
+Visit York on 2027-02-26 (or an open day from 2027-02-08 to 2027-02-26)
   do     aircon-2 coils, due 2027-02-28 by days
+Blocked at Leeds: door-1 alarm test, due 2027-02-06 by days
+  open before its window on 2027-02-05
+  open after its window on 2027-02-08
 No date yet at York: generator-2 belt
 `
 	var got strings.Builder
@@ -29,16 +32,40 @@ func TestAFutureRecordIsReportedWithThePlan(t *testing.T) {
 Overdue at York: aircon-2 filter, due 2026-12-10 by hours
 Catch-up visit to York on 2027-01-04
   do     aircon-2 filter, due 2026-12-10 by hours (overdue)
-Visit Leeds on 2027-01-26 (or 2027-01-16 to 2027-01-31)
+Visit Leeds on 2027-01-26 (or an open day from 2027-01-18 to 2027-01-29)
   do     generator-1 annual, due 2027-02-10 by days
   do     door-1 safety check, due 2027-01-26 by days
   covers generator-1 oil, due 2027-01-30 by days
-Visit York on 2027-02-28 (or 2027-02-07 to 2027-02-28)
+Visit York on 2027-02-26 (or an open day from 2027-02-08 to 2027-02-26)
   do     aircon-2 coils, due 2027-02-28 by days
+Blocked at Leeds: door-1 alarm test, due 2027-02-06 by days
+  open before its window on 2027-02-05
+  open after its window on 2027-02-08
 No date yet at York: generator-2 belt
 `
 	var got strings.Builder
 	if err := report(&got, "2027-01-04"); err != nil || got.String() != want {
+		t.Errorf("got %v and\n%s", err, got.String())
+	}
+}
+
+func TestOverdueWorkWaitsForMonday(t *testing.T) {
+	const want = `Overdue at York: aircon-2 filter, due 2026-12-10 by hours
+Overdue at Leeds: generator-1 oil, due 2027-01-20 by projected hours
+Overdue at Leeds: door-1 safety check, due 2027-01-26 by days
+Catch-up visit to Leeds on 2027-02-08
+  do     door-1 safety check, due 2027-01-26 by days (overdue)
+  do     generator-1 annual, due 2027-02-10 by days
+  covers generator-1 oil, due 2027-01-20 by projected hours
+Catch-up visit to York on 2027-02-08
+  do     aircon-2 filter, due 2026-12-10 by hours (overdue)
+  do     aircon-2 coils, due 2027-02-28 by days
+Blocked at Leeds: door-1 alarm test, due 2027-02-06 by days
+  open after its window on 2027-02-08
+No date yet at York: generator-2 belt
+`
+	var got strings.Builder
+	if err := report(&got, "2027-02-06"); err != nil || got.String() != want {
 		t.Errorf("got %v and\n%s", err, got.String())
 	}
 }
