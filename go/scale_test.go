@@ -8,7 +8,7 @@ import (
 )
 
 // Each machine has three services and weekly readings, and is due on its own days.
-func planFleet(t *testing.T, branches, machines, weeks int) {
+func loadFleet(t *testing.T, branches, machines, weeks int) *Register {
 	r := emptyRegister(t)
 	began := time.Now()
 	for n := range machines {
@@ -27,14 +27,22 @@ func planFleet(t *testing.T, branches, machines, weeks int) {
 			}
 		}
 	}
+	t.Logf("loaded in %v", time.Since(began))
+	return r
+}
 
-	loaded := time.Now()
-	plan, err := r.Plan(start+Day(7*weeks+7), 30)
+func planFleet(t *testing.T, r *Register, machines int, today Day) Plan {
+	began := time.Now()
+	plan, err := r.Plan(today, 30)
 	must(t, err)
-	t.Logf("loaded in %v, and planned %d visits in %v", loaded.Sub(began), len(plan.Visits), time.Since(loaded))
+	t.Logf("planned %d visits in %v, with %d overdue and %d blocked",
+		len(plan.Visits), time.Since(began), len(plan.Overdue), len(plan.Blocked))
 
-	listed := 0
+	listed := len(plan.Blocked)
 	for _, visit := range plan.Visits {
+		if open, err := r.IsOpen(visit.Branch, visit.Day); !open {
+			t.Fatalf("got %v, for a visit to %s on %v", err, visit.Branch, visit.Day)
+		}
 		listed += len(visit.Overdue) + len(visit.Jobs) + len(visit.Covered)
 		for _, job := range visit.Jobs {
 			if job.Branch != visit.Branch || visit.Day < job.Earliest || visit.Day > job.Latest {
@@ -45,10 +53,62 @@ func planFleet(t *testing.T, branches, machines, weeks int) {
 	if listed != 3*machines {
 		t.Errorf("%d services of %d are listed", listed, 3*machines)
 	}
+	return plan
 }
 
-func TestALargeBank(t *testing.T)    { planFleet(t, 2000, 20_000, 104) }
-func TestOneHugeBranch(t *testing.T) { planFleet(t, 1, 20_000, 13) }
+func TestALargeBank(t *testing.T) { planFleet(t, loadFleet(t, 2000, 20_000, 104), 20_000, start+7*105) }
+
+func TestOneHugeBranch(t *testing.T) {
+	r := loadFleet(t, 1, 20_000, 13)
+	planFleet(t, r, 20_000, start+7*14)
+	if plan := planFleet(t, r, 20_000, start+2000); len(plan.Visits) != 1 {
+		t.Errorf("got %d visits, with everything overdue", len(plan.Visits))
+	}
+}
+
+// Each branch is shut at weekends, and for 300 years of working weeks, which are entered in three ways.
+func TestALargeBankThatIsShutForCenturies(t *testing.T) {
+	const branches, machines, weeks = 2000, 20_000, 300 * 52
+	monday := start + 7*26 + 3
+	reopens := monday + 7*weeks
+	var allWeeks, mostWeeks, otherWeeks []Closure
+	for n := range Day(weeks) {
+		week := Closure{monday + 7*n, monday + 7*n + 4}
+		allWeeks = append(allWeeks, week)
+		if n%52 == 0 {
+			otherWeeks = append(otherWeeks, week)
+		} else {
+			mostWeeks = append(mostWeeks, week)
+		}
+	}
+
+	r := loadFleet(t, branches, machines, 13)
+	for _, c := range []struct{ closures, holidays []Closure }{
+		{[]Closure{{monday, reopens - 1}}, nil},
+		{nil, allWeeks},
+		{otherWeeks, mostWeeks},
+	} {
+		must(t, r.SetHolidays(c.holidays))
+		for n := range branches {
+			must(t, r.SetCalendar(fmt.Sprint("branch ", n), Calendar{weekend, c.closures}))
+		}
+
+		plan := planFleet(t, r, machines, monday)
+		if len(plan.Visits) == 0 || len(plan.Blocked) == 0 {
+			t.Fatalf("got %d visits, and %d blocked", len(plan.Visits), len(plan.Blocked))
+		}
+		for _, visit := range plan.Visits {
+			if !visit.CatchUp || visit.Day != reopens {
+				t.Fatalf("got %+v", visit)
+			}
+		}
+		for _, entry := range plan.Blocked {
+			if entry.OpenBefore != nil || entry.OpenAfter != reopens {
+				t.Fatalf("got %+v", entry)
+			}
+		}
+	}
+}
 
 func TestALongHistoryOfReplacementsEnteredTwice(t *testing.T) {
 	const days = 100_000
