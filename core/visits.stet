@@ -108,8 +108,8 @@ pub fn gather(branch: Str, jobs: [Job], open: OpenDays, today: Day) -> (List<Vis
 
     decreases waiting.size
 
-    var visit = take_visit(branch, edit waiting, open, today)
-    cover_blocked(edit visit, edit blocked, open, today)
+    var included = Included(), visit = take_visit(branch, edit waiting, edit included, open, today)
+    cover_blocked(edit visit, edit blocked, included, open, today)
     visits.push(visit)
   }
 
@@ -119,7 +119,13 @@ pub fn gather(branch: Str, jobs: [Job], open: OpenDays, today: Day) -> (List<Vis
 // Some visit has to come by the last open day of the first window to close. Making it that late
 // lets it take every job that an earlier one could, which is why no plan has fewer visits. If that
 // window has closed already, this is the catch-up visit, which comes as soon as it can.
-fn take_visit(branch: Str, edit waiting: List<Job>, open: OpenDays, today: Day) -> Visit {
+fn take_visit(
+  branch: Str,
+  edit waiting: List<Job>,
+  edit included: Included,
+  open: OpenDays,
+  today: Day,
+) -> Visit {
   proved require waiting.size > 0
   proved require every job in waiting { job.branch == branch and not is_blocked(job, open, today) }
 
@@ -139,35 +145,35 @@ fn take_visit(branch: Str, edit waiting: List<Job>, open: OpenDays, today: Day) 
   is_catch_up = closes < today
   latest = if is_catch_up { open.first_from(today) } else { open.last_up_to(closes) }
   var opens: WindowDay = today, first_due = closes
-  var overdue = List<Job>(), jobs = List<Job>(), covered = List<Job>(), left = List<Job>()
-  for at, job in waiting {
+  var overdue = List<Job>(), jobs = List<Job>(), covered = List<Job>()
+  for at, job in waiting.take() {
     invariant today <= opens <= latest and first_due <= closes
-    invariant overdue.size + jobs.size + covered.size + left.size == at
+    invariant overdue.size + jobs.size + covered.size + waiting.size == at
     invariant overdue.size + jobs.size > 0
-      or every seen in waiting[..at] { seen.due.earliest > latest }
+      or every seen in (old waiting)[..at] { seen.due.earliest > latest }
 
     // Each job so far is in just one of the four lists.
     invariant every each: Job {
-      overdue.count_of(each) + jobs.count_of(each) + covered.count_of(each) + left.count_of(each)
-        == waiting[..at].count_of(each)
+      overdue.count_of(each) + jobs.count_of(each) + covered.count_of(each) + waiting.count_of(each)
+        == (old waiting)[..at].count_of(each)
     }
 
-    if covers(overdue, job) or covers(jobs, job) {
+    if included.has(job) {
       covered.push(job)
     } else if job.due.latest < today {
+      included.add(job)
       overdue.push(job)
     } else if job.due.earliest <= latest {
       opens = max(opens, job.due.earliest)
+      included.add(job)
       jobs.push(job)
     } else {
-      left.push(job)
+      waiting.push(job)
       continue
     }
 
     first_due = min(first_due, job.due.day)
   }
-
-  waiting = left
 
   // It aims for the first due day, so that grace is only used when that saves a trip.
   earliest = open.first_from(opens)
@@ -177,7 +183,13 @@ fn take_visit(branch: Str, edit waiting: List<Job>, open: OpenDays, today: Day) 
 
 // Covers each blocked job that the visit's work includes, if the visit can come before that job's
 // window closes. Its work is settled by now, so ending it sooner changes no other visit.
-fn cover_blocked(edit visit: Visit, edit blocked: List<Job>, open: OpenDays, today: Day) {
+fn cover_blocked(
+  edit visit: Visit,
+  edit blocked: List<Job>,
+  included: Included,
+  open: OpenDays,
+  today: Day,
+) {
   proved require keeps_windows(visit, today) and keeps_calendar(visit, open)
   proved require catches_up(visit, open, today)
   proved require every job in blocked {
@@ -194,26 +206,34 @@ fn cover_blocked(edit visit: Visit, edit blocked: List<Job>, open: OpenDays, tod
       == (old visit).covered.count_of(job) + (old blocked).count_of(job)
   }
 
-  var left = List<Job>()
-  for at, job in blocked {
+  for at, job in blocked.take() {
     invariant every each: Job {
-      visit.covered.count_of(each) + left.count_of(each)
-        == (old visit).covered.count_of(each) + blocked[..at].count_of(each)
+      visit.covered.count_of(each) + blocked.count_of(each)
+        == (old visit).covered.count_of(each) + (old blocked)[..at].count_of(each)
     }
 
-    if visit.earliest <= job.due.latest
-        and (covers(visit.overdue, job) or covers(visit.jobs, job)) {
+    if visit.earliest <= job.due.latest and included.has(job) {
       visit.latest = min(visit.latest, open.last_up_to(job.due.latest))
       visit.day = min(visit.day, visit.latest)
       visit.covered.push(job)
     } else {
-      left.push(job)
+      blocked.push(job)
     }
   }
-
-  blocked = left
 }
 
-fn covers(work: [Job], minor: Job) -> Bool {
-  work.any(major => major.equipment == minor.equipment and major.includes.has(minor.service))
+// The services that a visit's work includes, by machine. A catch-up visit may have all of a
+// branch's work, which would be slow to search for each job.
+type Included { by_equipment: Map<Text, List<Text>> }
+
+fn Included.new() -> Included { Included { by_equipment: Map() } }
+
+fn Included.add(edit self, major: Job) {
+  if not major.includes.is_empty() {
+    @by_equipment.get_or_insert(major.equipment, []).extend(major.includes)
+  }
+}
+
+fn Included.has(self, minor: Job) -> Bool {
+  @by_equipment.get(minor.equipment) is some(services) and services.has(minor.service)
 }
