@@ -416,6 +416,11 @@ fn checked_record_day(day: Int, today: Day?) -> Day fails Problem {
 
 // A day that's out of range in any closure is reported ahead of a closure that runs backwards.
 fn checked_closures(entered: [NewClosure]) -> Closures fails Problem {
+  claim succeeds == are_valid(entered)
+  claim if succeeds {
+    every day: Int { result.has(day) == is_entered(entered, day) }
+  }
+
   ends = entered.map(each => (checked_day(each.first), checked_day(each.last)))
   var closures = List<Closure>()
   for (first, last) in ends {

@@ -5,7 +5,11 @@ import ./problem { Problem }
 import ./units { Weekday, WindowDay, first_day }
 
 // Day 0 was a Thursday.
-pub fn weekday_of(day: Int) -> Weekday { (day.floor_mod(7) + 4) % 7 }
+pub fn weekday_of(day: Int) -> Weekday {
+  claim result == (day + 4).floor_mod(7)
+
+  (day.floor_mod(7) + 4) % 7
+}
 
 // The weekdays on which a branch is always shut, which are never all seven.
 pub data Week { is_shut: [Bool; 7] } where is_shut.has(false)
@@ -13,6 +17,11 @@ pub data Week { is_shut: [Bool; 7] } where is_shut.has(false)
 pub const open_all_week = Week { is_shut: [false; 7] }
 
 pub fn Week.new(shut: [Weekday]) -> Week fails Problem {
+  claim succeeds == any weekday in 0..7 { not shut.has(weekday) }
+  claim if succeeds {
+    every weekday in 0..7 { result.is_shut[weekday] == shut.has(weekday) }
+  }
+
   var is_shut = [false; 7]
   for weekday in shut { is_shut[weekday] = true }
   if not is_shut.has(false) { fail :always_shut }

@@ -19,8 +19,14 @@ pub type Closures { pub readonly list: List<Closure> }
 pub fn Closures.new(closures: [Closure]) -> Closures {
   claim every day: Int { is_in_any(result.list, day) == is_in_any(closures, day) }
 
+  sorted = closures.sorted_by(closure => closure.first)
   var list = List<Closure>()
-  for closure in closures.sorted_by(closure => closure.first) {
+  for at, closure in sorted {
+    invariant every day: Int { is_in_any(list, day) == is_in_any(sorted[..at], day) }
+    invariant every each in list {
+      every later in sorted[at..] { each.first <= later.first }
+    }
+
     if edit list.last() is some(before) and closure.first <= before.last + 1 {
       before.last = max(before.last, closure.last)
     } else {

@@ -62,11 +62,14 @@ fn OpenDays.join(self, closures: Closures) -> Closures {
   Closures.new(stretched)
 }
 
-// The open days of a branch that has only these weekdays and holidays.
+// Whether the branch is shut on just these weekdays and holidays, with no closures of its own.
+spec fn OpenDays.is_just(self, week: Week, holidays: Closures) -> Bool {
+  @closures.list.is_empty()
+    and every day: Int { @has(day) == not (week.shuts(day) or holidays.has(day)) }
+}
+
 fn OpenDays.new(week: Week, holidays: Closures) -> OpenDays {
-  claim every day: Int {
-    result.has(day) == not (week.shuts(day) or holidays.has(day))
-  }
+  claim result.is_just(week, holidays)
 
   weekly = OpenDays { week, holidays: Frozen.of(Closures.new([])), closures: Closures.new([]) }
   OpenDays { ..weekly, holidays: Frozen.of(weekly.join(holidays)) }
@@ -83,6 +86,15 @@ pub fn Openings.new(calendars: Calendars) -> Openings {
   // Branches with the same weekdays share one list of holidays, which may be long.
   var by_week = Map<Week, OpenDays>(), branches = Map<Text, OpenDays>()
   for branch, own in calendars.branches {
+    invariant every week, usual in by_week { usual.is_just(week, calendars.holidays) }
+    invariant every name: Text {
+      branches.has(name) == (calendars.branches.has(name) and not _rest.has(name))
+    }
+
+    invariant every name, open in branches {
+      every day: Int { open.has(day) == calendars.is_open(name, day) }
+    }
+
     usual = by_week.get_or_insert_by(own.week, () => OpenDays.new(own.week, calendars.holidays))
     branches[branch] = OpenDays { ..usual, closures: usual.join(own.closures) }
   }

@@ -126,11 +126,12 @@ fn take_visit(
   open: OpenDays,
   today: Day,
 ) -> Visit {
-  proved require waiting.size > 0
+  proved require waiting.size > 0 and included.by_equipment.is_empty()
   proved require every job in waiting { job.branch == branch and not is_blocked(job, open, today) }
 
   claim result.branch == branch and keeps_windows(result, today) and keeps_calendar(result, open)
   claim catches_up(result, open, today)
+  claim included.is_that_of(result.overdue, result.jobs)
   claim waiting.size < old waiting.size
   claim every job in waiting { job.branch == branch and not is_blocked(job, open, today) }
   claim every job: Job {
@@ -147,6 +148,7 @@ fn take_visit(
   var opens: WindowDay = today, first_due = closes
   var overdue = List<Job>(), jobs = List<Job>(), covered = List<Job>()
   for at, job in waiting.take() {
+    invariant included.is_that_of(overdue, jobs)
     invariant today <= opens <= latest and first_due <= closes
     invariant overdue.size + jobs.size + covered.size + waiting.size == at
     invariant overdue.size + jobs.size > 0
@@ -192,6 +194,7 @@ fn cover_blocked(
 ) {
   proved require keeps_windows(visit, today) and keeps_calendar(visit, open)
   proved require catches_up(visit, open, today)
+  proved require included.is_that_of(visit.overdue, visit.jobs)
   proved require every job in blocked {
     job.branch == visit.branch and is_blocked(job, open, today)
   }
@@ -228,7 +231,19 @@ type Included { by_equipment: Map<Text, List<Text>> }
 
 fn Included.new() -> Included { Included { by_equipment: Map() } }
 
+spec fn Included.is_that_of(self, overdue: [Job], jobs: [Job]) -> Bool {
+  every minor: Job {
+    @has(minor) == (is_included(minor, overdue) or is_included(minor, jobs))
+  }
+}
+
 fn Included.add(edit self, major: Job) {
+  claim every minor: Job {
+    @has(minor)
+      == ((old self).has(minor)
+        or (major.equipment == minor.equipment and major.includes.has(minor.service)))
+  }
+
   if not major.includes.is_empty() {
     @by_equipment.get_or_insert(major.equipment, []).extend(major.includes)
   }
