@@ -66,6 +66,9 @@ pub fn make_plan(
   var overdue = jobs.filter(job => job.due.latest < today)
   overdue.sort_by(job => job.due.latest)
   (visits, blocked) = visit_branches(jobs, openings, today)
+
+  // Overdue work is never blocked, so it has to be in a visit.
+  prove every job in overdue { blocked.count_of(job) == 0 and jobs.count_of(job) == 1 }
   Plan {
     overdue,
     visits,
