@@ -4,6 +4,7 @@ import (
 	"errors"
 	"reflect"
 	"slices"
+	"sync"
 	"testing"
 	"time"
 )
@@ -96,4 +97,36 @@ func TestEveryPartOfBlockedWorkArrives(t *testing.T) {
 			t.Errorf("got  %+v and %v\nwant %+v", got, err, want)
 		}
 	}
+}
+
+// However the calls interleave, a plan sees the whole of one calendar, and never parts of two.
+func TestGoroutinesSetCalendarsWhileOthersPlan(t *testing.T) {
+	r := emptyRegister(t)
+	calendars := []Calendar{{weekend, []Closure{{14, 14}}}, {nil, []Closure{{14, 16}}}}
+	must(t,
+		r.SetCalendar("York", calendars[0]),
+		r.AddEquipment("door", "York", 0),
+		r.AddService("door", Service{Name: "check", Days: 16, EarlyDays: 6, GraceDays: 8}))
+
+	var group sync.WaitGroup
+	for worker := range 8 {
+		group.Add(1)
+		go func() {
+			defer group.Done()
+			for range 100 {
+				err := errors.Join(r.SetCalendar("York", calendars[worker%2]), r.SetHolidays([]Closure{{13, 13}}))
+				open, openErr := r.IsOpen("York", 14)
+				plan, planErr := r.Plan(1, 30)
+				if err := errors.Join(err, openErr, planErr); err != nil || open {
+					t.Errorf("got %v and %v", open, err)
+					return
+				}
+				visit := plan.Visits[0]
+				if got := [3]Day{visit.Earliest, visit.Day, visit.Latest}; got != [3]Day{11, 15, 22} && got != [3]Day{10, 12, 24} {
+					t.Errorf("got %d", got)
+				}
+			}
+		}()
+	}
+	group.Wait()
 }
