@@ -1,6 +1,6 @@
 # duelist
 
-A register of equipment services that fall due by date or by running hours, as a library for Go programs. Give it service intervals, meter readings and completed jobs. It returns the overdue work, and visits that group each branch's jobs within their allowed windows. It's written in Stet, and called through cgo.
+A register of equipment services that fall due by date or by running hours, as a library for Go programs. Give it service intervals, meter readings, completed jobs and the days that each branch is shut. It returns the overdue work, visits that group each branch's jobs on the open days of their allowed windows, and the work that has no such day. It's written in Stet, and called through cgo.
 
 ## Build it and try it
 You need Stet, Go 1.24 or later, and a C compiler.
@@ -36,6 +36,7 @@ import (
 	"errors"
 	"fmt"
 	"log"
+	"time"
 
 	"duelist"
 )
@@ -52,6 +53,7 @@ func main() {
 	today := start + 30
 	err = errors.Join(
 		register.SetToday(today),
+		register.SetCalendar("Leeds", duelist.Calendar{ShutWeekdays: []time.Weekday{time.Saturday, time.Sunday}}),
 		register.AddMeteredEquipment("generator-1", "Leeds", start, 0),
 		register.AddService("generator-1", duelist.Service{Name: "oil", Days: 180, Running: 250 * hour, EarlyDays: 14}),
 		register.ReplaceMeter("generator-1", start+20, 100*hour, 0),
@@ -64,7 +66,7 @@ func main() {
 	if err != nil {
 		log.Fatal(err)
 	}
-	fmt.Println(len(plan.Overdue), plan.Visits[0].Day) // 0 2027-02-20
+	fmt.Println(len(plan.Overdue), plan.Visits[0].Day) // 0 2027-02-19
 }
 ```
 
@@ -73,10 +75,13 @@ func main() {
 - On the day that a meter is replaced, give the old meter's readings and jobs first, then the replacement, and then the new meter's. Otherwise a meter that had run very little can be mistaken for the new one. If one showing 20 hours is replaced by one at 0, and that morning's job is entered afterwards, the machine gains 20 false hours. The service then falls due 20 hours late, and true readings under 20 are refused.
 - A replacement that's entered again, with the same day and readings, is refused with `ErrRepeatedReplacement`, and adds no hours.
 - To correct a record, change an interval or move a machine, remove the equipment and enter it again.
+- `SetCalendar` gives a branch its shut weekdays and closures, and `SetHolidays` gives the closures of every branch. Each replaces the setting before. A visit's range may have shut days inside it, so ask `IsOpen` before you move one.
+- Order the work in both a visit's `Overdue` and its `Jobs`. A branch with overdue work gets a visit marked `CatchUp`, on its first open day. `Plan.Overdue` lists the same services again, including any that are covered, so don't order from it too.
+- `Plan.Blocked` has the services with no open day left in their windows. They're in no visit, so the team has to choose a day, or they become overdue.
 - A plan has only the next occurrence of each service, however far off. Take the visits that you need, and plan again as jobs are completed.
 - NOTES.md has the rules that SPEC.md leaves open, such as when work counts as overdue.
 
-A bank with 20,000 machines and two years of weekly readings loads in about 2 seconds, is planned in under 0.2, and takes about 170 MB. Planning grows with the square of one branch's size. A branch of 2,000 machines takes about 0.05 seconds, and one of 20,000 takes from 2 to 10, depending on how its due days fall.
+A bank with 20,000 machines and two years of weekly readings loads in about 2 seconds, is planned in under 0.2, and takes about 170 MB. Closures that last centuries add little to that, even if they're entered a week at a time. Planning grows with a branch's services times its visits, so one branch of 20,000 machines takes 0.2 seconds for 60 visits, and 1.2 for 500. It also grows with the number of holidays times the number of different sets of shut weekdays. With all 127 sets in use, 54,000 separate holidays take 0.4 seconds, and the most there can be, 1.8 million, take 9 seconds and 2.3 GB.
 
 ## What's proved
 These hold for every input to the Stet library. The proofs start at the calls in duelist.stet, so they don't cover the Go package.
@@ -88,21 +93,26 @@ What the register keeps:
 - Completing a service resets it and all that it includes, at any depth, and resets nothing else. A service counts from its latest job up to the plan's day, in whatever order the jobs were entered.
 - Replacing a meter keeps all the hours up to its last reading. A reading, even a late one, is counted on the newest meter of its day that could have shown it. Between any two readings, accumulated hours never go down, or rise by more than 24 a day, counting both days.
 - A replacement with the same day and readings as one that the machine has accepted is refused, whatever was recorded in between.
+- A calendar and the holidays are each accepted exactly when they're valid. They shut just the days that were entered, in place of those before, and change no machine and no other branch's calendar. No other call changes them. A branch is open exactly when neither shuts it.
 - A refused call changes nothing, and no call with valid text panics.
 
 What a plan says:
 - A service is due on the earlier of its two limits' days. The day for its hours is exactly the one that steady use gives: between the two readings where they ran out, or else at the average of the recent days, as NOTES.md describes. Hours that were read within those days are never spread over a longer time, and a projection never needs more than 24 hours a day. Once a reading shows that its hours are used up, it's due no later than that reading, and it's never due before the day that it counts from.
 - A window runs from a service's early days to its days of grace, but opens no sooner than the day after the one that it counts from, unless it falls due on that very day. With that exception, no visit offers a job on or before the day that it counts from.
-- Every day that a visit offers is today or later, and is inside the window of each of its jobs, which are all at its branch. A covered service is included in one of those jobs, and its window hasn't closed by then, though it may not have opened.
-- Every service is in the plan just once, as overdue, in a visit or undated, and nothing else is. It's overdue exactly when its window has closed.
+- Every day that a visit offers is today or later, and is inside the window of each of its jobs, which are all at its branch. A covered service is included in the visit's jobs or overdue work. Unless it's overdue, its window hasn't closed by then, though it may not have opened.
+- A visit's first day, its last and the one that it proposes are all open at its branch.
+- Every service is in the plan just once, in a visit, blocked or undated, and nothing else is. It's also on the overdue list, once, exactly when its window has closed.
+- Every overdue service is in a visit that offers just its branch's first open day from today on. A visit is marked as a catch-up exactly when it has one.
+- A blocked service isn't overdue, and has no open day left in its window. Its entry has the nearest open day after the window, and the nearest before it exactly when that's today or later, and after the day that it counts from.
 
 ## What's only tested
-- Which error an invalid record gets, and that the cause is days when both limits fall on one day.
-- Which visit a job joins, that a service is covered whenever a job of its visit includes it, that a visit offers every day that would suit it, the day that it proposes, and the order of the lists.
-- That a branch gets the fewest visits possible, which is compared with trying every choice of days.
+- Which error an invalid record or calendar gets, and that the cause is days when both limits fall on one day.
+- Which visit a job joins, that a service is covered whenever the work of its visit includes it, that a visit offers every day that would suit it, the day that it proposes, and the order of the lists.
+- That a branch has only one catch-up visit, and that a service which would be blocked is covered whenever a visit can do so.
+- That a branch with no overdue work gets the fewest visits possible, which is compared with trying every choice of open days.
 - The Go package and the caller, including several goroutines at once.
 
-The whole register is also compared with a plain one after each of a long run of calls, on four machines at two branches. Those include late, future and refused records, and removals, with and without a date. After each, every replacement so far is entered again.
+The whole register is also compared with a plain one after each of a long run of calls, on four machines at two branches. Those include late, future and refused records, and removals, with and without a date. After each, every replacement so far is entered again. Plans with drawn calendars and holidays are compared with a plain planner that lists every day.
 
 ## What's checked at run time
 - The Go package refuses a name that isn't valid UTF-8, and any call on a closed register.
@@ -112,6 +122,6 @@ The whole register is also compared with a plain one after each of a long run of
 | | |
 |-|-|
 | duelist.stet | The calls that Go sees, and the checks on their input |
-| core/ | Meters, projection, resets, due days, visits and the plan, each with its tests |
-| tests/ | The comparisons with plain models, of one generator and of a fleet |
+| core/ | Meters, projection, resets, due days, calendars, open days, visits and the plan, with their tests |
+| tests/ | The cases for calendars, and the comparisons with plain models of one generator, a fleet and a planner |
 | go/ | The Go package, the caller and their tests, which test/hosts.sh runs |
