@@ -1,6 +1,6 @@
 // Why a call is refused. A refused call changes nothing.
 pub table Problem      | message: Str {
-  out_of_range         | "a day, a weekday, an interval or a reading is out of range"
+  out_of_range         | "a day, an interval or a reading is out of range"
   blank_name           | "a name is blank"
   unknown_equipment    | "the register has no such equipment"
   duplicate_equipment  | "the register already has equipment with that id"
