@@ -1,7 +1,8 @@
 # Notes
 
 ## Open questions
-None.
+- **What should happen when a visit can't wait for its branch's notice?** The ticket puts a visit back to the first open day that gives the notice, and doesn't say what to do when that's past the visit's last day. It would then break rule 4 or rule 11, so those are kept, and the branch gets short notice. In the ticket's first case, 12 days of notice would give day 25, but the window closes on day 24, so the visit offers just day 22.
+- **Should overdue work wait for notice?** By rule 11 it doesn't, so a catch-up visit may still be proposed for the plan's own day. Any of the trial's 82 same-day visits that were catch-ups, or on their last day, would still be on that day.
 
 ## Rules that must always hold
 1. A service falls due at whichever limit comes first, days or running hours.
@@ -15,6 +16,8 @@ None.
 9. Entering a replacement again never changes a machine's hours.
 10. No visit is proposed for, or offers, a day that its branch is shut.
 11. Every overdue service is in a visit on its branch's first open day from today on.
+12. Notice changes no service's due day, and no answer to whether a branch is open.
+13. A branch with 0 days of notice is planned as if there were no notice, whatever the others have.
 
 ## Other rules
 - Each service gives its own window: so many days before its due day, and so many days of grace after it. Grace is counted in days even when running hours set the due day.
@@ -45,9 +48,14 @@ None.
 - A setting is refused for, in this order, a blank branch, a day or weekday out of range, a closure that ends before it starts, and all seven weekdays shut. Asking whether a branch is open is refused for the first two.
 - Weekdays run from 0 for Sunday to 6 for Saturday, as in Go. One that's given twice counts once.
 - Calendars change no due day, window or overdue list, and records dated on shut days are accepted.
-- A job joins the first visit that the open days of its window allow, from today on. A visit's first and last days are open, and it offers every open day between. It proposes the last offered day on or before its services' first due day, or else its first offered day.
+- A job joins the first visit that the open days of its window allow, from today on. A visit's first and last days are open, and it offers every open day between. Before any notice, it proposes the last offered day on or before its services' first due day, or else its first offered day.
 - A service that isn't overdue, but has no open day left in its window, is blocked, and covers nothing. Blocked work is listed in the order that its windows close, with the nearest open day on either side of each. The earlier one is left out unless it's today or later, and after the day that the service counts from.
 - A service that would be blocked is covered instead by the first visit whose work includes it, if that visit's first day is no later than the end of the service's window. That visit then offers no day after that end, and keeps the jobs that it had.
+- A branch has from 0 to 365 days of notice, and starts with 0. Each setting replaces the one before, and is refused for a blank branch, and then for a number out of range. A branch needn't have equipment, and keeps its notice when its machines are removed, or its calendar is set or cleared.
+- Notice is counted from the plan's day, and shut days count. With 3 days, a plan for a Friday gives notice for Monday or later.
+- Notice is applied once the visits have their work, including what they cover. A first day that's too soon is put back to the first open day that gives the notice, and so is a proposed day that's too soon. Visits are listed by the days that they then propose.
+- No visit is put back past its last day. If even that's too soon, it offers just that day, which is the most notice that it can give. So a catch-up visit never moves, and a covered service can hold a visit to short notice, as a job can.
+- The open days on either side of a blocked service's window take no account of notice.
 - A plan may name an open day past the year 9999, which no closure can reach.
 - Overdue work is listed in the order that its windows closed, which may not be the order of its due days.
 - Planning may take time that grows with the square of a branch's size, which is fast enough for any real branch.
