@@ -10,6 +10,7 @@ import ./core/calendar { Calendar, Calendars, Week }
 import ./core/closures { Closure, Closures }
 import ./core/equipment { Equipment, Service, Terms }
 import ./core/meter { Reading, Replacement }
+import ./core/notice { Notice, Notices }
 import ./core/open_days { Openings }
 import ./core/plan { Plan, make_plan }
 import ./core/problem { Problem }
@@ -32,7 +33,12 @@ pub data NewService {
 pub data NewClosure { first: Int, last: Int }
 
 // `today` is the last date that the caller gave, if it has given one.
-pub type Register { fleet: Map<Text, Equipment>, today: Day?, calendars: Calendars }
+pub type Register {
+  fleet: Map<Text, Equipment>,
+  today: Day?,
+  calendars: Calendars,
+  notices: Notices,
+}
   // These also cover any call that's added later.
   claim every method {
     if fails { identical(self, old self) }
@@ -56,7 +62,7 @@ export fn Register.new() -> Register {
   claim result.calendars.branches.is_empty()
   claim every day: Int { not result.calendars.holidays.has(day) }
 
-  Register { fleet: Map(), today: none, calendars: Calendars.new() }
+  Register { fleet: Map(), today: none, calendars: Calendars.new(), notices: Notices.new() }
 }
 
 // Gives the register today's date, which may be earlier or later than the one that it had. From
@@ -120,6 +126,13 @@ export fn Register.is_open(self, branch: Str, day: Int) -> Bool fails Problem {
 
   if branch.is_blank() { fail :blank_name }
   @calendars.is_open(branch, checked_day(day))
+}
+
+// Sets the days of notice that a branch needs of a visit, from 0 to 365, in place of those that it
+// had. The branch needn't have equipment.
+export fn Register.set_notice(edit self, branch: Str, days: Int) fails Problem {
+  if branch.is_blank() { fail :blank_name }
+  @notices.branches[branch] = Notice.of(days) else fail :out_of_range
 }
 
 // Adds a machine whose services all count from the day `since`. `shown` is what its hour meter
@@ -334,11 +347,11 @@ export fn Register.plan(self, today: Int, recent_days: Int) -> Plan fails Proble
   }
 
   claim if succeeds {
-    result == make_plan(@fleet, Openings.new(@calendars), today, recent_days)
+    result == make_plan(@fleet, Openings.new(@calendars), @notices, today, recent_days)
   }
 
   (day, recent) = (checked_day(today), Period.of(recent_days) else fail :out_of_range)
-  make_plan(@fleet, Openings.new(@calendars), day, recent)
+  make_plan(@fleet, Openings.new(@calendars), @notices, day, recent)
 }
 
 export fn describe(problem: Problem) -> Str { problem.message }

@@ -3,6 +3,7 @@
 
 import ./due { next_due }
 import ./equipment { Equipment }
+import ./notice { Notices, give_notice }
 import ./open_days { OpenDays, Openings }
 import ./units { Day, Period }
 import ./visits {
@@ -29,6 +30,7 @@ pub data Plan {
 pub fn make_plan(
   fleet: Map<Text, Equipment>,
   openings: Openings,
+  notices: Notices,
   today: Day,
   recent_days: Period,
 ) -> Plan {
@@ -71,7 +73,7 @@ pub fn make_plan(
   prove every job in overdue { blocked.count_of(job) == 0 and jobs.count_of(job) == 1 }
   Plan {
     overdue,
-    visits,
+    visits: schedule(visits, openings, notices, today),
     blocked: blocked.map(job => Blocked.new(job, openings.at(job.branch), today)),
     undated,
   }
@@ -165,9 +167,25 @@ fn visit_branches(jobs: [Job], openings: Openings, today: Day) -> (List<Visit>, 
     blocked.append(left)
   }
 
-  proposed.sort_by(visit => (visit.day, visit.branch[..]))
   blocked.sort_by(job => job.due.latest)
   (proposed, blocked)
+}
+
+// Gives each branch its notice, and then puts the visits in order.
+fn schedule(
+  take visits: List<Visit>,
+  openings: Openings,
+  notices: Notices,
+  today: Day,
+) -> List<Visit> {
+  proved require every visit in visits { keeps_windows(visit, today) }
+
+  for edit visit in visits {
+    give_notice(edit visit, notices.at(visit.branch), openings.at(visit.branch), today)
+  }
+
+  visits.sort_by(visit => (visit.day, visit.branch[..]))
+  visits
 }
 
 fn list_jobs(

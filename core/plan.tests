@@ -12,7 +12,7 @@ fn doors() -> Map<Text, Equipment> {
 }
 
 fn plan_for(fleet: Map<Text, Equipment>, today: Day) -> Plan {
-  make_plan(fleet, Openings.new(Calendars.new()), today, 30)
+  make_plan(fleet, Openings.new(Calendars.new()), Notices.new(), today, 30)
 }
 
 fn outline(plan: Plan) -> List<Text> {

@@ -4,22 +4,22 @@
 import ../core/visits { Job }
 import ../duelist { NewClosure, NewService, Register }
 
-const weekend: List<Int> = [6, 0]
+pub const weekend: List<Int> = [6, 0]
 const all_week: List<Int> = [0, 1, 2, 3, 4, 5, 6]
 
-fn closed(first: Int, last: Int) -> NewClosure { NewClosure { first, last } }
+pub fn closed(first: Int, last: Int) -> NewClosure { NewClosure { first, last } }
 
-fn shut_at_weekends() -> Register {
+pub fn shut_at_weekends() -> Register {
   var register = Register.new()
   register.set_calendar("A", weekend, [])
   register
 }
 
-fn every_days(days: Int, early_days: Int = 0, grace_days: Int = 0) -> NewService {
+pub fn every_days(days: Int, early_days: Int = 0, grace_days: Int = 0) -> NewService {
   NewService { name: "check", days, tenths: none, early_days, grace_days, includes: [] }
 }
 
-fn add_door(
+pub fn add_door(
   edit register: Register,
   id: Str,
   check: NewService,
@@ -95,7 +95,7 @@ test "six weekdays may be shut, and a closure may take the whole calendar" {
 fn name_of(job: Job) -> Text { "{job.equipment} {job.service}" }
 
 // Shows each visit with the days that it proposes and offers, and then the blocked work.
-fn outline(register: Register, today: Int = 1) -> List<Text> {
+pub fn outline(register: Register, today: Int = 1) -> List<Text> {
   plan = register.plan(today, 30)
   visits = plan.visits.map(visit => {
     work = visit.overdue.map(job => "overdue {name_of(job)}")
@@ -171,7 +171,7 @@ test "blocked work is in the order that its windows close, and isn't sent back t
 }
 
 // The generator's major service includes its oil.
-fn add_generator(edit register: Register, oil: NewService, major: NewService) {
+pub fn add_generator(edit register: Register, oil: NewService, major: NewService) {
   register.add_equipment("gen", "A", 0, none)
   register.add_service("gen", NewService { ..oil, name: "oil" })
   register.add_service("gen", NewService { ..major, name: "major", includes: ["oil"] })
