@@ -31,6 +31,13 @@ pub fn Trip.proposed(self) -> Int {
   @offered.last_where(day => served.all(job => day <= job.due.day)) else @offered[0]
 }
 
+// Drops the offered days that are too soon, but never the last one.
+pub fn Trip.with_notice(self, notice: Int, today: Int) -> Trip {
+  var offered = copy @offered
+  while offered.size > 1 and offered[0] - today < notice { _ = offered.remove(0) }
+  Trip { ..self, offered }
+}
+
 fn includes(work: [Job], job: Job) -> Bool {
   work.any(major => major.equipment == job.equipment and major.includes.has(job.service))
 }

@@ -1,4 +1,4 @@
-// Compares plans with the plain planner's, for drawn machines, calendars and holidays.
+// Compares plans with the plain planner's, for drawn machines, calendars, holidays and notice.
 
 import random
 import ../core/plan { Plan }
@@ -51,6 +51,13 @@ fn draw_calendars(edit rng: random.Rng, edit register: Register) -> List<Shut> {
   shut
 }
 
+// Replaces every branch's notice, which is often none, and returns them.
+fn draw_notices(edit rng: random.Rng, edit register: Register) -> List<Int> {
+  notices = branches.map(_ => rng.below(1 + rng.below(20)))
+  for at, branch in branches { register.set_notice(branch, notices[at]) }
+  notices
+}
+
 fn by_name(jobs: [Job]) -> List<Job> { jobs.sorted_by(job => (job.equipment[..], job.service[..])) }
 
 fn expect_visit(visit: Visit, trip: Trip, shut: Shut, today: Int) {
@@ -62,11 +69,13 @@ fn expect_visit(visit: Visit, trip: Trip, shut: Shut, today: Int) {
   expect by_name(visit.covered) == by_name(trip.covered)
 }
 
-fn expect_branch(plan: Plan, branch: Str, jobs: [Job], shut: Shut, today: Int) {
+fn expect_branch(plan: Plan, branch: Str, jobs: [Job], shut: Shut, today: Int, notice: Int = 0) {
   (trips, blocked) = plan_branch(jobs.filter(job => job.branch == branch), shut, today)
   visits = plan.visits.filter(visit => visit.branch == branch)
   expect visits.size == trips.size
-  for at, visit in visits { expect_visit(visit, trips[at], shut, today) }
+  for at, visit in visits {
+    expect_visit(visit, trips[at].with_notice(notice, today), shut, today)
+  }
 
   entries = plan.blocked.filter(entry => entry.job.branch == branch)
   expect by_name(entries.map(entry => entry.job)) == by_name(blocked)
@@ -94,6 +103,42 @@ fn awkward_cases(plan: Plan, branch: Str, shut: Shut, today: Int) -> Set<Text> {
   met
 }
 
+// Gives the branches notice, and plans again. Returns the ways in which it met their visits.
+fn compare_notice(
+  edit rng: random.Rng,
+  take register: Register,
+  jobs: [Job],
+  shut: [Shut],
+  today: Int,
+) -> Set<Text> {
+  before = register.plan(today, 30)
+  notices = draw_notices(edit rng, edit register)
+  plan = register.plan(today, 30)
+  expect plan.visits.map(visit => (visit.day, visit.branch)).is_sorted()
+  expect Plan { ..plan, visits: before.visits } == before
+
+  var met = Set<Text>()
+  for at, branch in branches {
+    expect register.is_open(branch, today) == shut[at].is_open(today)
+    expect_branch(plan, branch, jobs, shut[at], today, notices[at])
+    visits = plan.visits.filter(visit => visit.branch == branch)
+    for number, was in before.visits.filter(visit => visit.branch == branch) {
+      visit = visits[number]
+      if was.earliest >= today + notices[at] {
+        expect visit == was
+      } else if visit.day < today + notices[at] {
+        met.add(if visit.is_catch_up { "catch-up at short notice" } else { "short notice" })
+      } else if visit.earliest > today + notices[at] {
+        met.add("notice ends on a shut day")
+      } else if visit.day > was.day {
+        met.add("proposed day put back")
+      }
+    }
+  }
+
+  met
+}
+
 // Returns the awkward cases that came up.
 fn compare_plans(seed: Int) -> Set<Text> {
   var rng = random.new(seed), met = Set<Text>()
@@ -115,6 +160,8 @@ fn compare_plans(seed: Int) -> Set<Text> {
       expect_branch(plan, branch, jobs, shut[at], today)
       met.add_all(awkward_cases(plan, branch, shut[at], today))
     }
+
+    met.add_all(compare_notice(edit rng, register, jobs, shut, today))
   }
 
   met
@@ -129,10 +176,14 @@ test "the drawn calendars reach the awkward cases" {
   for seed in 0..100 { met.add_all(compare_plans(seed)) }
   expect met.keys().sorted() == [
     "blocked, covered by overdue work",
+    "catch-up at short notice",
     "cut short",
     "late catch-up",
+    "notice ends on a shut day",
     "open only before it counts",
     "overdue, covered by a job",
+    "proposed day put back",
+    "short notice",
   ]
 }
 
@@ -140,6 +191,7 @@ test "a team that follows the plan finds each branch open, and leaves nothing ov
   var rng = random.new(seed)
   var register = draw_fleet(edit rng)
   shut = draw_calendars(edit rng, edit register)
+  if each(false, true) { _ = draw_notices(edit rng, edit register) }
   for today in 0..40 {
     for visit in register.plan(today, 30).visits.filter(each => each.day == today) {
       expect is_open(shut, visit.branch, today)
