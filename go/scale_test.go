@@ -58,6 +58,24 @@ func planFleet(t *testing.T, r *Register, machines int, today Day) Plan {
 
 func TestALargeBank(t *testing.T) { planFleet(t, loadFleet(t, 2000, 20_000, 104), 20_000, start+7*105) }
 
+// The branches have every length of notice, from 0 to 365 days.
+func TestALargeBankThatNeedsNotice(t *testing.T) {
+	const branches, machines = 2000, 20_000
+	r, today := loadFleet(t, branches, machines, 13), start+7*14
+	notices := map[string]Day{}
+	for n := range branches {
+		branch := fmt.Sprint("branch ", n)
+		notices[branch] = Day(n % 366)
+		must(t, r.SetCalendar(branch, Calendar{ShutWeekdays: weekend}), r.SetNotice(branch, n%366))
+	}
+
+	for _, visit := range planFleet(t, r, machines, today).Visits {
+		if visit.Earliest < today+notices[visit.Branch] && visit.Earliest != visit.Latest {
+			t.Fatalf("got %+v", visit)
+		}
+	}
+}
+
 func TestOneHugeBranch(t *testing.T) {
 	r := loadFleet(t, 1, 20_000, 13)
 	planFleet(t, r, 20_000, start+7*14)
