@@ -48,6 +48,7 @@ pub type Register {
   }
   claim every method except [set_today] { @today == old @today }
   claim every method except [set_calendar, set_holidays] { identical(@calendars, old @calendars) }
+  claim every method except [set_notice] { identical(@notices, old @notices) }
   // While it has a date, no machine gains a reading, a replacement or a job from after it.
   claim every method {
     every id, before in old @fleet {
@@ -60,6 +61,7 @@ pub type Register {
 export fn Register.new() -> Register {
   claim result.fleet.is_empty() and result.today is none
   claim result.calendars.branches.is_empty()
+  claim every branch: Text { result.notices.at(branch) == 0 }
   claim every day: Int { not result.calendars.holidays.has(day) }
 
   Register { fleet: Map(), today: none, calendars: Calendars.new(), notices: Notices.new() }
@@ -131,6 +133,14 @@ export fn Register.is_open(self, branch: Str, day: Int) -> Bool fails Problem {
 // Sets the days of notice that a branch needs of a visit, from 0 to 365, in place of those that it
 // had. The branch needn't have equipment.
 export fn Register.set_notice(edit self, branch: Str, days: Int) fails Problem {
+  claim succeeds == (not branch.is_blank() and 0 <= days <= 365)
+  claim if succeeds { @notices.at(branch) == days }
+  claim every other: Text {
+    other == branch or @notices.at(other) == (old @notices).at(other)
+  }
+
+  claim identical(@fleet, old @fleet)
+
   if branch.is_blank() { fail :blank_name }
   @notices.branches[branch] = Notice.of(days) else fail :out_of_range
 }
@@ -333,6 +343,13 @@ export fn Register.plan(self, today: Int, recent_days: Int) -> Plan fails Proble
       if visit.overdue.size > 0 or any minor in visit.covered { minor.due.latest < today } {
         every day in today..visit.latest { not @calendars.is_open(visit.branch, day) }
       }
+    }
+  }
+
+  // A branch gets its notice, unless even the visit's last day is too soon.
+  claim if succeeds {
+    every visit in result.visits {
+      visit.earliest >= today + @notices.at(visit.branch) or visit.earliest == visit.latest
     }
   }
 

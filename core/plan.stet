@@ -3,7 +3,7 @@
 
 import ./due { next_due }
 import ./equipment { Equipment }
-import ./notice { Notices, give_notice }
+import ./notice { Notices, is_put_back, with_notice }
 import ./open_days { OpenDays, Openings }
 import ./units { Day, Period }
 import ./visits {
@@ -35,12 +35,17 @@ pub fn make_plan(
   recent_days: Period,
 ) -> Plan {
   spec listed = list_jobs(fleet, today, recent_days)
+  spec grouped = visit_branches(listed.0, openings, today)
 
   claim every visit in result.visits { keeps_windows(visit, today) }
   claim every visit in result.visits { keeps_calendar(visit, openings.at(visit.branch)) }
   claim every visit in result.visits { catches_up(visit, openings.at(visit.branch), today) }
   claim every job in result.overdue { job.due.latest < today }
   claim every entry in result.blocked { is_explained(entry, openings.at(entry.job.branch), today) }
+
+  // Grouping knows nothing of notice, which only puts its visits back.
+  claim is_scheduled(result.visits, grouped.0, openings, notices, today)
+  claim result.blocked.map(entry => entry.job) == grouped.1
 
   // No job is lost, repeated or made up.
   claim every job: Job { times_planned(result, job) == listed.0.count_of(job) }
@@ -171,6 +176,25 @@ fn visit_branches(jobs: [Job], openings: Openings, today: Day) -> (List<Visit>, 
   (proposed, blocked)
 }
 
+// Whether each visit is one of `grouped`, put back for its branch's notice. A branch that needs
+// none has just the visits that it had.
+spec fn is_scheduled(
+  visits: [Visit],
+  grouped: [Visit],
+  openings: Openings,
+  notices: Notices,
+  today: Day,
+) -> Bool {
+  (every visit in visits {
+    any was in grouped {
+      is_put_back(visit, was, notices.at(visit.branch), openings.at(visit.branch), today)
+    }
+  })
+    and every visit: Visit {
+      if notices.at(visit.branch) == 0 { visits.count_of(visit) == grouped.count_of(visit) }
+    }
+}
+
 // Gives each branch its notice, and then puts the visits in order.
 fn schedule(
   take visits: List<Visit>,
@@ -179,13 +203,30 @@ fn schedule(
   today: Day,
 ) -> List<Visit> {
   proved require every visit in visits { keeps_windows(visit, today) }
+  proved require every visit in visits { keeps_calendar(visit, openings.at(visit.branch)) }
+  proved require every visit in visits { catches_up(visit, openings.at(visit.branch), today) }
 
-  for edit visit in visits {
-    give_notice(edit visit, notices.at(visit.branch), openings.at(visit.branch), today)
+  claim every visit in result { keeps_windows(visit, today) }
+  claim every visit in result { keeps_calendar(visit, openings.at(visit.branch)) }
+  claim every visit in result { catches_up(visit, openings.at(visit.branch), today) }
+  claim every job: Job { times_in(result, job) == times_in(old visits, job) }
+  claim is_scheduled(result, old visits, openings, notices, today)
+
+  var scheduled = List<Visit>()
+  for at, visit in take visits {
+    invariant every job: Job {
+      times_in(scheduled, job) == times_in((old visits)[..at], job)
+    }
+
+    invariant is_scheduled(scheduled, (old visits)[..at], openings, notices, today)
+
+    notice = notices.at(visit.branch)
+    open = openings.at(visit.branch)
+    scheduled.push(with_notice(visit, notice, open, today))
   }
 
-  visits.sort_by(visit => (visit.day, visit.branch[..]))
-  visits
+  scheduled.sort_by(visit => (visit.day, visit.branch[..]))
+  scheduled
 }
 
 fn list_jobs(
