@@ -15,7 +15,7 @@ import ./core/open_days { Openings }
 import ./core/plan { Plan, make_plan }
 import ./core/problem { Problem }
 import ./core/units { Day, Days, Period, RunningPeriod, Tenths, Weekday }
-import ./core/visits { keeps_windows }
+import ./core/visits { Job, keeps_windows }
 
 // A service is due every `days`, or every `tenths` of running time, whichever comes first. It may
 // be done up to `early_days` before that, or `grace_days` after. `includes` names the smaller
@@ -353,6 +353,17 @@ export fn Register.plan(self, today: Int, recent_days: Int) -> Plan fails Proble
     }
   }
 
+  // It only gets less if waiting would leave a service with no open day in its window.
+  claim if succeeds {
+    every visit in result.visits {
+      if visit.earliest < today + @notices.at(visit.branch) {
+        visit.overdue.size > 0
+          or (any job in visit.jobs { @is_shut_after(visit.earliest, job) })
+          or any minor in visit.covered { @is_shut_after(visit.earliest, minor) }
+      }
+    }
+  }
+
   // No job is offered before the day that it counts from, or on it unless it falls due then.
   claim if succeeds {
     every visit in result.visits {
@@ -383,6 +394,11 @@ spec fn Register.differs_only_in(self, id: Str, before: Register) -> Bool {
 // A register that was never given a date takes any day to have come.
 spec fn Register.has_come(self, day: Int) -> Bool {
   if @today is some(today) { day <= today } else { true }
+}
+
+// Whether the job's window has no open day after `last`.
+spec fn Register.is_shut_after(self, last: Int, job: Job) -> Bool {
+  every day in last + 1..=job.due.latest { not @calendars.is_open(job.branch, day) }
 }
 
 spec fn are_valid(closures: [NewClosure]) -> Bool {

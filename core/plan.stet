@@ -7,7 +7,8 @@ import ./notice { Notices, is_put_back, with_notice }
 import ./open_days { OpenDays, Openings }
 import ./units { Day, Period }
 import ./visits {
-  Job, Visit, catches_up, gather, is_blocked, keeps_calendar, keeps_windows, times_in,
+  Job, Visit, catches_up, gather, is_blocked, is_last_chance, keeps_calendar, keeps_windows,
+  times_in,
 }
 
 // A service that has only an hours limit, on a machine with no recent use to project from.
@@ -40,6 +41,7 @@ pub fn make_plan(
   claim every visit in result.visits { keeps_windows(visit, today) }
   claim every visit in result.visits { keeps_calendar(visit, openings.at(visit.branch)) }
   claim every visit in result.visits { catches_up(visit, openings.at(visit.branch), today) }
+  claim every visit in result.visits { is_last_chance(visit, openings.at(visit.branch)) }
   claim every job in result.overdue { job.due.latest < today }
   claim every entry in result.blocked { is_explained(entry, openings.at(entry.job.branch), today) }
 
@@ -81,6 +83,32 @@ pub fn make_plan(
     visits: schedule(visits, openings, notices, today),
     blocked: blocked.map(job => Blocked.new(job, openings.at(job.branch), today)),
     undated,
+  }
+}
+
+// Whatever the branches' notice, a plan has the same services with the same due days. A branch that
+// needs none has the visits that it would if no branch needed any.
+pub proof fn notice_moves_nothing_else(
+  fleet: Map<Text, Equipment>,
+  openings: Openings,
+  notices: Notices,
+  today: Day,
+  recent_days: Period,
+) {
+  spec plan = make_plan(fleet, openings, notices, today, recent_days)
+  spec without = make_plan(fleet, openings, Notices.new(), today, recent_days)
+
+  claim every job: Job {
+    times_in(plan.visits, job) == times_in(without.visits, job)
+      and plan.overdue.count_of(job) == without.overdue.count_of(job)
+  }
+
+  claim plan.blocked.map(entry => entry.job) == without.blocked.map(entry => entry.job)
+  claim plan.undated == without.undated
+  claim every visit: Visit {
+    if notices.at(visit.branch) == 0 {
+      plan.visits.count_of(visit) == without.visits.count_of(visit)
+    }
   }
 }
 
@@ -154,6 +182,7 @@ fn visit_branches(jobs: [Job], openings: Openings, today: Day) -> (List<Visit>, 
   claim every visit in result.0 { keeps_windows(visit, today) }
   claim every visit in result.0 { keeps_calendar(visit, openings.at(visit.branch)) }
   claim every visit in result.0 { catches_up(visit, openings.at(visit.branch), today) }
+  claim every visit in result.0 { is_last_chance(visit, openings.at(visit.branch)) }
   claim every job in result.1 { is_blocked(job, openings.at(job.branch), today) }
   claim every job: Job {
     times_in(result.0, job) + result.1.count_of(job) == jobs.count_of(job)
@@ -205,10 +234,12 @@ fn schedule(
   proved require every visit in visits { keeps_windows(visit, today) }
   proved require every visit in visits { keeps_calendar(visit, openings.at(visit.branch)) }
   proved require every visit in visits { catches_up(visit, openings.at(visit.branch), today) }
+  proved require every visit in visits { is_last_chance(visit, openings.at(visit.branch)) }
 
   claim every visit in result { keeps_windows(visit, today) }
   claim every visit in result { keeps_calendar(visit, openings.at(visit.branch)) }
   claim every visit in result { catches_up(visit, openings.at(visit.branch), today) }
+  claim every visit in result { is_last_chance(visit, openings.at(visit.branch)) }
   claim every job: Job { times_in(result, job) == times_in(old visits, job) }
   claim is_scheduled(result, old visits, openings, notices, today)
 

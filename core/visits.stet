@@ -67,6 +67,18 @@ pub spec fn keeps_calendar(visit: Visit, open: OpenDays) -> Bool {
   open.has(visit.earliest) and open.has(visit.day) and open.has(visit.latest)
 }
 
+// Whether the visit has a service whose window has no open day after the visit's last. That's so
+// of any that's overdue.
+pub spec fn is_last_chance(visit: Visit, open: OpenDays) -> Bool {
+  visit.overdue.size > 0
+    or (any job in visit.jobs { closes_by(job, visit.latest, open) })
+    or any minor in visit.covered { closes_by(minor, visit.latest, open) }
+}
+
+spec fn closes_by(job: Job, last: Int, open: OpenDays) -> Bool {
+  every day in last + 1..=job.due.latest { not open.has(day) }
+}
+
 // Whether a job isn't overdue, but has no open day left in its window.
 pub fn is_blocked(job: Job, open: OpenDays, today: Day) -> Bool {
   claim result
@@ -90,7 +102,10 @@ pub fn gather(branch: Str, jobs: [Job], open: OpenDays, today: Day) -> (List<Vis
     visit.branch == branch and keeps_windows(visit, today) and keeps_calendar(visit, open)
   }
 
-  claim every visit in result.0 { catches_up(visit, open, today) }
+  claim every visit in result.0 {
+    catches_up(visit, open, today) and is_last_chance(visit, open)
+  }
+
   claim every job in result.1 { job.branch == branch and is_blocked(job, open, today) }
   claim every job: Job {
     times_in(result.0, job) + result.1.count_of(job) == jobs.count_of(job)
@@ -130,7 +145,7 @@ fn take_visit(
   proved require every job in waiting { job.branch == branch and not is_blocked(job, open, today) }
 
   claim result.branch == branch and keeps_windows(result, today) and keeps_calendar(result, open)
-  claim catches_up(result, open, today)
+  claim catches_up(result, open, today) and is_last_chance(result, open)
   claim included.is_that_of(result.overdue, result.jobs)
   claim waiting.size < old waiting.size
   claim every job in waiting { job.branch == branch and not is_blocked(job, open, today) }
@@ -153,6 +168,12 @@ fn take_visit(
     invariant overdue.size + jobs.size + covered.size + waiting.size == at
     invariant overdue.size + jobs.size > 0
       or every seen in (old waiting)[..at] { seen.due.earliest > latest }
+
+    // The service whose window closes first is in this visit.
+    invariant overdue.size > 0
+      or (any each in jobs { each.due.latest == closes })
+      or (any each in covered { each.due.latest == closes })
+      or every seen in (old waiting)[..at] { seen.due.latest != closes }
 
     // Each job so far is in just one of the four lists.
     invariant every each: Job {
@@ -193,7 +214,7 @@ fn cover_blocked(
   today: Day,
 ) {
   proved require keeps_windows(visit, today) and keeps_calendar(visit, open)
-  proved require catches_up(visit, open, today)
+  proved require catches_up(visit, open, today) and is_last_chance(visit, open)
   proved require included.is_that_of(visit.overdue, visit.jobs)
   proved require every job in blocked {
     job.branch == visit.branch and is_blocked(job, open, today)
@@ -202,7 +223,7 @@ fn cover_blocked(
   claim visit.branch == (old visit).branch
   claim visit.overdue == (old visit).overdue and visit.jobs == (old visit).jobs
   claim keeps_windows(visit, today) and keeps_calendar(visit, open)
-  claim catches_up(visit, open, today)
+  claim catches_up(visit, open, today) and is_last_chance(visit, open)
   claim every job in blocked { job.branch == visit.branch and is_blocked(job, open, today) }
   claim every job: Job {
     visit.covered.count_of(job) + blocked.count_of(job)
