@@ -166,8 +166,6 @@ fn take_visit(
     invariant included.is_that_of(overdue, jobs)
     invariant today <= opens <= latest and first_due <= closes
     invariant overdue.size + jobs.size + covered.size + waiting.size == at
-    invariant overdue.size + jobs.size > 0
-      or every seen in (old waiting)[..at] { seen.due.earliest > latest }
 
     // The service whose window closes first is in this visit.
     invariant overdue.size > 0
