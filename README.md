@@ -1,6 +1,6 @@
 # duelist
 
-A register of equipment services that fall due by date or by running hours, as a library for Go programs. Give it service intervals, meter readings, completed jobs and the days that each branch is shut. It returns the overdue work, visits that group each branch's jobs on the open days of their allowed windows, and the work that has no such day. It's written in Stet, and called through cgo.
+A register of equipment services that fall due by date or by running hours, as a library for Go programs. Give it service intervals, meter readings, completed jobs, the days that each branch is shut and the notice that it needs. It returns the overdue work, visits that group each branch's jobs on the open days of their allowed windows, and the work that has no such day. It's written in Stet, and called through cgo.
 
 ## Build it and try it
 You need Stet, Go 1.24 or later, and a C compiler.
@@ -76,6 +76,8 @@ func main() {
 - A replacement that's entered again, with the same day and readings, is refused with `ErrRepeatedReplacement`, and adds no hours.
 - To correct a record, change an interval or move a machine, remove the equipment and enter it again.
 - `SetCalendar` gives a branch its shut weekdays and closures, and `SetHolidays` gives the closures of every branch. Each replaces the setting before. A visit's range may have shut days inside it, so ask `IsOpen` before you move one.
+- `SetNotice` gives a branch from 0 to 365 days of notice, and a visit that's too soon is put back to the first open day that gives it. Notice counts from each plan's day, and the register doesn't know what you've booked, so a later plan may put the same visit back again.
+- **A branch can still get short notice.** A visit never goes past its last day, so that no window is missed and overdue work doesn't wait. If that day is too soon, the visit offers it alone. To find those, test `visit.Day < today+duelist.Day(notice)`, and warn the branch at once.
 - Order the work in both a visit's `Overdue` and its `Jobs`. A branch with overdue work gets a visit marked `CatchUp`, on its first open day. `Plan.Overdue` lists the same services again, including any that are covered, so don't order from it too.
 - `Plan.Blocked` has the services with no open day left in their windows. They're in no visit, so the team has to choose a day, or they become overdue.
 - A plan has only the next occurrence of each service, however far off. Take the visits that you need, and plan again as jobs are completed.
@@ -94,6 +96,7 @@ What the register keeps:
 - Replacing a meter keeps all the hours up to its last reading. A reading, even a late one, is counted on the newest meter of its day that could have shown it. Between any two readings, accumulated hours never go down, or rise by more than 24 a day, counting both days.
 - A replacement with the same day and readings as one that the machine has accepted is refused, whatever was recorded in between.
 - A calendar and the holidays are each accepted exactly when they're valid. They shut just the days that were entered, in place of those before, and change no machine and no other branch's calendar. No other call changes them. A branch is open exactly when neither shuts it.
+- A branch's notice starts at 0, and is accepted exactly when the branch isn't blank and it's from 0 to 365. It replaces the one before, and changes no machine, no calendar, no holiday and no other branch's notice, so no answer to whether a branch is open. No other call changes it.
 - A refused call changes nothing, and no call with valid text panics.
 
 What a plan says:
@@ -101,18 +104,20 @@ What a plan says:
 - A window runs from a service's early days to its days of grace, but opens no sooner than the day after the one that it counts from, unless it falls due on that very day. With that exception, no visit offers a job on or before the day that it counts from.
 - Every day that a visit offers is today or later, and is inside the window of each of its jobs, which are all at its branch. A covered service is included in the visit's jobs or overdue work. Unless it's overdue, its window hasn't closed by then, though it may not have opened.
 - A visit's first day, its last and the one that it proposes are all open at its branch.
+- A visit gives its branch's notice, or else offers just its last day. It then has a service that's overdue, or whose window has no later open day.
+- Notice changes only a visit's first and proposed days, and only if they're too soon. They go no later than the first open day that gives the notice. It changes no due day, and not which services are overdue, blocked or undated. A branch with 0 days has the visits that it would if no branch had any.
 - Every service is in the plan just once, in a visit, blocked or undated, and nothing else is. It's also on the overdue list, once, exactly when its window has closed.
 - Every overdue service is in a visit that offers just its branch's first open day from today on. A visit is marked as a catch-up exactly when it has one.
 - A blocked service isn't overdue, and has no open day left in its window. Its entry has the nearest open day after the window, and the nearest before it exactly when that's today or later, and after the day that it counts from.
 
 ## What's only tested
-- Which error an invalid record or calendar gets, and that the cause is days when both limits fall on one day.
-- Which visit a job joins, that a service is covered whenever the work of its visit includes it, that a visit offers every day that would suit it, the day that it proposes, and the order of the lists.
+- Which error an invalid record, calendar or notice gets, and that the cause is days when both limits fall on one day.
+- Which visit a job joins, that a service is covered whenever the work of its visit includes it, that a visit offers every day that would suit it, the day that it proposes before any notice, and the order of the lists.
 - That a branch has only one catch-up visit, and that a service which would be blocked is covered whenever a visit can do so.
 - That a branch with no overdue work gets the fewest visits possible, which is compared with trying every choice of open days.
 - The Go package and the caller, including several goroutines at once.
 
-The whole register is also compared with a plain one after each of a long run of calls, on four machines at two branches. Those include late, future and refused records, and removals, with and without a date. After each, every replacement so far is entered again. Plans with drawn calendars and holidays are compared with a plain planner that lists every day.
+The whole register is also compared with a plain one after each of a long run of calls, on four machines at two branches. Those include late, future and refused records, and removals, with and without a date. After each, every replacement so far is entered again. Plans with drawn calendars, holidays and notice are compared with a plain planner that lists every day.
 
 ## What's checked at run time
 - The Go package refuses a name that isn't valid UTF-8, and any call on a closed register.
@@ -122,6 +127,6 @@ The whole register is also compared with a plain one after each of a long run of
 | | |
 |-|-|
 | duelist.stet | The calls that Go sees, and the checks on their input |
-| core/ | Meters, projection, resets, due days, calendars, open days, visits and the plan, with their tests |
-| tests/ | The cases for calendars, and the comparisons with plain models of one generator, a fleet and a planner |
+| core/ | Meters, projection, resets, due days, calendars, open days, visits, notice and the plan, with their tests |
+| tests/ | The cases for calendars and notice, and the comparisons with plain models of one generator, a fleet and a planner |
 | go/ | The Go package, the caller and their tests, which test/hosts.sh runs |
