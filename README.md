@@ -86,32 +86,51 @@ func main() {
 A bank with 20,000 machines and two years of weekly readings loads in about 2 seconds, is planned in under 0.2, and takes about 170 MB. Closures that last centuries add little to that, even if they're entered a week at a time. Planning grows with a branch's services times its visits, so one branch of 20,000 machines takes 0.2 seconds for 60 visits, and 1.2 for 500. It also grows with the number of holidays times the number of different sets of shut weekdays. With all 127 sets in use, 54,000 separate holidays take 0.4 seconds, and the most there can be, 1.8 million, take 9 seconds and 2.3 GB.
 
 ## What's proved
-These hold for every input to the Stet library. The proofs start at the calls in duelist.stet, so they don't cover the Go package.
+These hold for every input to the Stet library. They don't cover the Go package, or how well jobs are grouped into visits. The next section lists what's only tested.
 
-What the register keeps:
-- A machine, a service, a reading, a replacement and a job are each accepted exactly when they're valid, and kept as they were entered. For a service, that means its limits, its window and every service that it includes. Which error a refusal gives, and the ends of each number's range, are only tested.
-- While the register has a date, no machine gains a reading, a replacement or a job from after it, though a new machine may start later. The date is the last one that was accepted, and giving it changes no machine.
+A service *counts from* its latest job up to the plan's day, or else from the start of its machine's records.
+
+Records:
+- A machine, a service, a reading, a replacement and a job are each accepted exactly when they're valid, and kept as they were entered.
+- A refused call changes nothing. No call with valid UTF-8 text panics, unless memory runs out.
 - A call changes no machine but the one that it names. Only removing a machine loses a service, a job, a reading or a replacement.
-- Completing a service resets it and all that it includes, at any depth, and resets nothing else. A service counts from its latest job up to the plan's day, in whatever order the jobs were entered.
-- Replacing a meter keeps all the hours up to its last reading. A reading, even a late one, is counted on the newest meter of its day that could have shown it. Between any two readings, accumulated hours never go down, or rise by more than 24 a day, counting both days.
-- A replacement with the same day and readings as one that the machine has accepted is refused, whatever was recorded in between.
-- A calendar and the holidays are each accepted exactly when they're valid. They shut just the days that were entered, in place of those before, and change no machine and no other branch's calendar. No other call changes them. A branch is open exactly when neither shuts it.
-- A branch's notice starts at 0, and is accepted exactly when the branch isn't blank and it's from 0 to 365. It replaces the one before, and changes no machine, no calendar, no holiday and no other branch's notice, so no answer to whether a branch is open. No other call changes it.
-- A refused call changes nothing, and no call with valid text panics.
+- Once the register has a date, it refuses any reading, replacement or job that's dated after it. A new machine may still start later. The last date that was accepted is the one that counts, and giving it changes no machine.
+- Completing a service resets it and all that it includes, at any depth, and nothing else. The latest job counts, in whatever order the jobs were entered.
 
-What a plan says:
-- A service is due on the earlier of its two limits' days. The day for its hours is exactly the one that steady use gives: between the two readings where they ran out, or else at the average of the recent days, as NOTES.md describes. Hours that were read within those days are never spread over a longer time, and a projection never needs more than 24 hours a day. Once a reading shows that its hours are used up, it's due no later than that reading, and it's never due before the day that it counts from.
-- A window runs from a service's early days to its days of grace, but opens no sooner than the day after the one that it counts from, unless it falls due on that very day. With that exception, no visit offers a job on or before the day that it counts from.
-- Every day that a visit offers is today or later, and is inside the window of each of its jobs, which are all at its branch. A covered service is included in the visit's jobs or overdue work. Unless it's overdue, its window hasn't closed by then, though it may not have opened.
+Meters:
+- Replacing a meter keeps all the hours up to its last reading.
+- A machine's hours never go down. Between any two readings, they rise by at most 24 a day, counting both the first day and the last.
+- A reading, even a late one, is counted on the newest meter of its day that could have shown it. On the day of a replacement that can be the wrong meter, so keep to the order under "Use it".
+- A replacement with the same day and readings as one that the machine already has is refused, whatever was recorded in between. A repeated reading or job has no such protection.
+
+Calendars and notice:
+- A calendar and the holidays are each accepted exactly when they're valid, and shut just the days that were entered. A branch is open exactly when neither shuts it.
+- A branch's notice starts at 0. A setting is accepted exactly when the branch isn't blank and the days are from 0 to 365.
+- Setting a branch's calendar, its notice or the holidays replaces that one setting, and changes nothing else in the register. No other call changes them.
+
+Due days:
+- A service is due at whichever limit comes first, days or running hours. It's never due before the day that it counts from.
+- Once a reading shows that its hours are used up, it's due no later than that reading. The day that they ran out is worked out as if use was steady between the readings on either side.
+- Until then, that day is projected from the average use in the recent days, at no more than 24 hours a day. NOTES.md says how the average is taken.
+- A service's window runs from its early days before the due day to its days of grace after it. But it opens no sooner than the day after the one that the service counts from, unless the service falls due on that very day.
+
+The plan:
+- Every service is in the plan just once: in a visit, blocked or undated. Nothing else is in it. A service is also on the overdue list, once, exactly when its window has closed.
+- A visit has only its own branch's services. Every day that it offers is today or later, and is inside the window of each of its `Jobs`.
 - A visit's first day, its last and the one that it proposes are all open at its branch.
-- A visit gives its branch's notice, or else offers just its last day. It then has a service that's overdue, or whose window has no later open day.
-- Notice changes only a visit's first and proposed days, and only if they're too soon. They go no later than the first open day that gives the notice. It changes no due day, and not which services are overdue, blocked or undated. A branch with 0 days has the visits that it would if no branch had any.
-- Every service is in the plan just once, in a visit, blocked or undated, and nothing else is. It's also on the overdue list, once, exactly when its window has closed.
-- Every overdue service is in a visit that offers just its branch's first open day from today on. A visit is marked as a catch-up exactly when it has one.
-- A blocked service isn't overdue, and has no open day left in its window. Its entry has the nearest open day after the window, and the nearest before it exactly when that's today or later, and after the day that it counts from.
+- A covered service is included in one of the visit's jobs, or in its overdue work. Unless it's overdue, its window hasn't closed by the visit's last day, though it may not have opened.
+- Every overdue service is in a visit that offers just its branch's first open day from today on. Those visits, and no others, are marked as catch-ups.
+- A blocked service isn't overdue, and has no open day left in its window. Its entry gives the nearest open day on either side of the window. The earlier one is left out unless it's today or later, and after the day that the service counts from.
+
+Notice in a plan:
+- A visit gives its branch's notice, unless one of its services can't wait, because it's overdue or its window has no later open day. Such a visit offers just its last day.
+- Notice moves only a visit's first and proposed days, and only if they're too soon. They go no later than the first open day that gives the notice.
+- Notice changes no due day, and doesn't change which services are overdue, blocked or undated.
+- A branch with 0 days of notice gets the same visits, whatever notice the others have.
 
 ## What's only tested
-- Which error an invalid record, calendar or notice gets, and that the cause is days when both limits fall on one day.
+- Which error an invalid record, calendar or notice gets, and where the allowed ranges of days, intervals and readings end.
+- That the cause is days when both limits fall on one day.
 - Which visit a job joins, that a service is covered whenever the work of its visit includes it, that a visit offers every day that would suit it, the day that it proposes before any notice, and the order of the lists.
 - That a branch has only one catch-up visit, and that a service which would be blocked is covered whenever a visit can do so.
 - That a branch with no overdue work gets the fewest visits possible, which is compared with trying every choice of open days.
