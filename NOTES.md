@@ -1,8 +1,7 @@
 # Notes
 
 ## Open questions
-- **What should happen when a visit can't wait for its branch's notice?** The ticket puts a visit back to the first open day that gives the notice, and doesn't say what to do when that's past the visit's last day. It would then break rule 4 or rule 11, so those are kept, and the branch gets short notice. In the ticket's first case, 12 days of notice would give day 25, but the window closes on day 24, so the visit offers just day 22.
-- **Should overdue work wait for notice?** By rule 11 it doesn't, so a catch-up visit may still be proposed for the plan's own day. Any of the trial's 82 same-day visits that were catch-ups, or on their last day, would still be on that day.
+None.
 
 ## Rules that must always hold
 1. A service falls due at whichever limit comes first, days or running hours.
@@ -18,6 +17,8 @@
 11. Every overdue service is in a visit on its branch's first open day from today on.
 12. Notice changes no service's due day, and no answer to whether a branch is open.
 13. A branch with 0 days of notice is planned as if there were no notice, whatever the others have.
+14. A visit never goes past its last day to give notice.
+15. Overdue work doesn't wait for notice.
 
 ## Other rules
 - Each service gives its own window: so many days before its due day, and so many days of grace after it. Grace is counted in days even when running hours set the due day.
@@ -54,7 +55,7 @@
 - A branch has from 0 to 365 days of notice, and starts with 0. Each setting replaces the one before, and is refused for a blank branch, and then for a number out of range. A branch needn't have equipment, and keeps its notice when its machines are removed, or its calendar is set or cleared.
 - Notice is counted from the plan's day, and shut days count. With 3 days, a plan for a Friday gives notice for Monday or later.
 - Notice is applied once the visits have their work, including what they cover. A first day that's too soon is put back to the first open day that gives the notice, and so is a proposed day that's too soon. Visits are listed by the days that they then propose.
-- No visit is put back past its last day. If even that's too soon, it offers just that day, which is the most notice that it can give. So a catch-up visit never moves, and a covered service can hold a visit to short notice, as a job can.
+- If even a visit's last day is too soon, it offers just that day, which is the most notice that it can give. So a catch-up visit may be on the plan's own day, and a covered service can hold a visit to short notice, as a job can.
 - The open days on either side of a blocked service's window take no account of notice.
 - A plan may name an open day past the year 9999, which no closure can reach.
 - Overdue work is listed in the order that its windows closed, which may not be the order of its due days.
