@@ -215,13 +215,16 @@ export fn Register.record_reading(edit self, id: Str, day: Int, shown: Int) fail
   claim succeeds
     == ((old @fleet).get(id) is some(unit) and @has_come(day) and can_read(unit, day, shown))
 
-  // The meter gains just this reading, and no service is reset.
+  // A reading that's entered again changes nothing, whatever came between.
+  claim if (old self).has_reading(id, day, shown) { identical(@fleet[id], (old @fleet)[id]) }
+
+  // The meter gains just this reading if it's new, and no service is reset.
   claim if succeeds { @fleet[id].differs_only_in_meter((old @fleet)[id]) }
   claim if succeeds {
     (old @fleet)[id].meter is some(before)
       and @fleet[id].meter is some(after)
       and any reading in after.readings {
-        reading.day == day and reading.shown == shown and after.has_gained(reading, before)
+        reading.day == day and reading.shown == shown and after.has_taken(reading, before)
       }
   }
 
@@ -389,6 +392,10 @@ spec fn Register.differs_only_in(self, id: Str, before: Register) -> Bool {
   every other: Text {
     other == id or identical(@fleet.get(other), before.fleet.get(other))
   }
+}
+
+spec fn Register.has_reading(self, id: Str, day: Int, shown: Int) -> Bool {
+  @fleet.get(id) is some(unit) and unit.meter is some(meter) and meter.has_read(day, shown)
 }
 
 // A register that was never given a date takes any day to have come.

@@ -47,7 +47,8 @@ pub spec fn Equipment.job_resets(self, done: Str, name: Str) -> Bool {
   name == done or (@services.get(done) is some(service) and service.includes.has(name))
 }
 
-// Whether no service, job, reading or replacement that `before` had has been lost.
+// Whether no service, job, reading or replacement that `before` had has been lost, and each day and
+// value still stands for the same reading.
 pub spec fn Equipment.has_all_of(self, before: Equipment) -> Bool {
   has_jobs = every name, was in before.services {
     @services.get(name) is some(service) and every reset in was.resets { service.resets.has(reset) }
@@ -57,7 +58,10 @@ pub spec fn Equipment.has_all_of(self, before: Equipment) -> Bool {
   has_jobs
     and @meter is some(meter)
     and meter.replacements.has_all(was.replacements)
-    and every reading in was.readings { meter.readings.has(reading) }
+    and (every reading in was.readings { meter.readings.has(reading) })
+    and every reading in was.readings {
+      if was.is_earliest(reading) { meter.is_earliest(reading) }
+    }
 }
 
 // Whether `before` already had each job, reading and replacement that's dated after `day`.
@@ -88,7 +92,7 @@ pub spec fn Equipment.differs_only_in_meter(self, before: Equipment) -> Bool {
   @branch == before.branch and @start == before.start and identical(@services, before.services)
 }
 
-// Whether this is `before` with just one more job, and the job's reading if it had one.
+// Whether this is `before` with just one more job, and the job's reading if it had a new one.
 pub spec fn Equipment.has_gained_job(
   self,
   done: Str,
@@ -104,7 +108,7 @@ pub spec fn Equipment.has_gained_job(
   before.meter is some(was) and @meter is some(meter) and any reading in meter.readings {
     reading.day == day
       and reading.shown == shown
-      and meter.has_gained(reading, was)
+      and meter.has_taken(reading, was)
       and @has_gained_resets(done, day, reading.total, before)
   }
 }

@@ -43,7 +43,7 @@ pub fn Meter.record(edit self, day: Day, shown: Tenths) -> Tenths fails Problem 
   claim every reading in old @readings { @readings.has(reading) }
 
   claim succeeds == (old self).accepts(day, shown)
-  claim if succeeds { @has_gained(Reading { day, shown, total: result }, old self) }
+  claim if succeeds { @has_taken(Reading { day, shown, total: result }, old self) }
 
   // The newest reading adds just what its own meter has counted.
   claim if day > latest.day {
@@ -111,8 +111,30 @@ pub spec fn Meter.accepts_replacement(self, entered: Replacement) -> Bool {
   not @replacements.has(entered) and @fits(@readings.size, entered.day, entered.last_shown)
 }
 
+pub spec fn Meter.has_read(self, day: Int, shown: Int) -> Bool {
+  any reading in @readings { reading.day == day and reading.shown == shown }
+}
+
+// Whether `reading` is the meter's, and no other with its day and value came before it.
+pub spec fn Meter.is_earliest(self, reading: Reading) -> Bool {
+  @readings.has(reading) and every other in @readings {
+    if other.day == reading.day and other.shown == reading.shown { reading.total <= other.total }
+  }
+}
+
+// Whether this is `before` once `reading` has been entered. If `before` had any with that day and
+// value, it's the earliest of those, and nothing has changed.
+pub spec fn Meter.has_taken(self, reading: Reading, before: Meter) -> Bool {
+  @is_earliest(reading)
+    and if before.has_read(reading.day, reading.shown) {
+      identical(self, before)
+    } else {
+      @has_gained(reading, before)
+    }
+}
+
 // Whether this is `before` with just one more reading, in the last place where that fits.
-pub spec fn Meter.has_gained(self, reading: Reading, before: Meter) -> Bool {
+spec fn Meter.has_gained(self, reading: Reading, before: Meter) -> Bool {
   was = before.readings
   identical(@replacements, before.replacements) and any at in 1..=was.size {
     before.fits(at, reading.day, reading.shown)

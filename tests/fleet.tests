@@ -81,6 +81,28 @@ fn expect_repeats_refused(edit register: Register, fleet: Fleet, date: Int?, edi
   }
 }
 
+// A reading or a job that was accepted, and the call that would enter it again.
+data Record { id: Text, day: Int, call: Call }
+
+// Keeps the reading or the job that an accepted call gave. A meter's first reading is one too.
+fn remember(edit records: List<Record>, id: Str, call: Call) {
+  match call {
+    :record_reading(day, _) | :complete(_, day, _) => records.push(Record { id, day, call })
+    :add_equipment(_, day, some(first)) | :replace_meter(day, _, first) =>
+      records.push(Record { id, day, call: :record_reading(day, first) })
+    :remove_equipment => records.retain(record => record.id != id)
+    else => {}
+  }
+}
+
+// Enters each reading and job again. The plain register isn't told, so it has what's right.
+fn send_again(edit register: Register, records: [Record], date: Int?) {
+  for record in records {
+    problem: Problem? = if record.day > (date else record.day) { :future_record } else { none }
+    expect refusal(edit register, record.id, record.call) == problem
+  }
+}
+
 fn expect_running_times(register: Register, fleet: Fleet) {
   for id in ids {
     if not fleet.has(id) {
@@ -189,7 +211,7 @@ fn awkward_case(machine: Machine, call: Call) -> Str? {
 // With `gives_dates`, each call after the first 30 follows a new date.
 fn compare_run(seed: Int, gives_dates: Bool) -> Set<Text> {
   var rng = random.new(seed), register = Register.new(), fleet = Fleet(), met = Set<Text>()
-  var date: Int? = none
+  var date: Int? = none, records = List<Record>()
   for step in 0..150 {
     now = step / 3 - 10
     if gives_dates and step >= 30 {
@@ -208,12 +230,14 @@ fn compare_run(seed: Int, gives_dates: Bool) -> Set<Text> {
       }
 
       fleet = next
+      remember(edit records, id, call)
     } catch problem {
       expect refusal(edit register, id, call) == problem
       met.add(problem.name)
     }
 
     expect_repeats_refused(edit register, fleet, date, edit met)
+    send_again(edit register, records, date)
     expect_running_times(register, fleet)
     today = now + pick(edit rng, [0, 0, -1, -10, 20])
     recent_days = pick(edit rng, [1, 5, 30])

@@ -82,23 +82,32 @@ fn day_due(level: Level, last: Point, points: [Point]) -> Int? {
   limits.min()
 }
 
+// `points` has the hours at each reading, and `firsts` the first for each day and value.
+type Log { points: List<Point> = [], firsts: Map<(Int, Int), Point> = Map() }
+
+// Two meters that show one value on one day can't be told apart, so the first reading stands.
+fn Log.read(edit self, now: Point, shown: Int) -> Point {
+  if not @firsts.has((now.day, shown)) { @points.push(now) }
+  @firsts.get_or_insert((now.day, shown), now)
+}
+
 test "the register agrees with the model" (steps: List<Step>) {
-  var register = generator(), now = Point { day: 0, total: 0 }, shown = 0
-  var points: List<Point> = [now], last = List.filled(3, now)
+  var register = generator(), now = Point { day: 0, total: 0 }, shown = 0, log = Log {}
+  var last = List.filled(3, log.read(now, shown))
   var replacements = List<(Int, Int, Int)>()
   for step in steps {
     match step {
       :run(days, used) => {
         // It can't have run for more than 24 hours a day since any earlier reading.
         var tenths = Int(used)
-        for point in points {
+        for point in log.points {
           tenths = min(tenths, point.total + (now.day + days - point.day + 1) * 240 - now.total)
         }
 
         now = Point { day: now.day + days, total: now.total + tenths }
         shown += tenths
         register.record_reading("gen", now.day, shown)
-        points.push(now)
+        _ = log.read(now, shown)
       }
       :replace(first) if replacements.has((now.day, shown, Int(first))) => {
         expect register.replace_meter("gen", now.day, shown, first) fails :repeated_replacement
@@ -107,19 +116,24 @@ test "the register agrees with the model" (steps: List<Step>) {
         register.replace_meter("gen", now.day, shown, first)
         replacements.push((now.day, shown, Int(first)))
         shown = first
+        log.points.push(now)
+        _ = log.read(now, shown)
       }
       :complete(level) => {
         register.complete("gen", level.name, now.day, shown)
-        for minor in 0..=Int(level) { last[minor] = now }
+        done = log.read(now, shown)
+        for minor in 0..=Int(level) {
+          if done.total >= last[minor].total { last[minor] = done }
+        }
       }
     }
 
-    expect register.running_time("gen") == now.total
+    expect register.running_time("gen") == log.points.last()?.total
     plan = register.plan(now.day, recent_days)
     planned = plan.visits.flat_map(visit => visit.overdue + visit.jobs + visit.covered)
     expect planned.size + plan.undated.size == 3
     for level in Level.all {
-      day = day_due(level, last[Int(level)], points) else {
+      day = day_due(level, last[Int(level)], log.points) else {
         expect plan.undated.any(item => item.service == level.name)
         continue
       }

@@ -102,27 +102,38 @@ fn first_fault(points: [Point]) -> Problem? {
   none
 }
 
-// Tries each meter that was in place on the day, newest first. Returns the running time.
+// Tries each meter that was in place on the day, newest first, unless one has the reading already.
+// Returns the running time.
 fn Machine.read(edit self, day: Int, shown: Int) -> Int fails Problem {
   if @dials.is_empty() { fail :no_meter }
   if day < @since { fail :before_start }
+
+  point = Point { day, tenths: shown }
+  if @dials.find_where(dial => dial.fitted == point or dial.readings.has(point)) is some(at) {
+    return @running_time(at, shown)
+  }
 
   var faults = List<Problem>()
   for at in reverse 0..@dials.size {
     if not @dials[at].fitted.day <= day <= (@dials[at].removed?.day else day) { continue }
     var tried = copy @dials
-    tried[at].readings.push(Point { day, tenths: shown })
+    tried[at].readings.push(point)
     if first_fault(timeline(tried)) is some(fault) {
       faults.push(fault)
       continue
     }
 
     @dials = tried
-    first = @dials[at].fitted.tenths
-    return (timeline(@dials[..at]).last()?.tenths else first) + shown - first
+    return @running_time(at, shown)
   }
 
   fail if faults.has(:meter_too_fast) { Problem.meter_too_fast } else { Problem.meter_went_back }
+}
+
+// The running time when the meter at position `at` showed `shown`.
+fn Machine.running_time(self, at: Int, shown: Int) -> Int {
+  first = @dials[at].fitted.tenths
+  (timeline(@dials[..at]).last()?.tenths else first) + shown - first
 }
 
 // The day and the two readings of each replacement so far.
