@@ -3,6 +3,7 @@ package duelist
 import (
 	"errors"
 	"fmt"
+	"reflect"
 	"testing"
 	"time"
 )
@@ -140,4 +141,57 @@ func TestALongHistoryOfReplacementsEnteredTwice(t *testing.T) {
 		}
 		expectRunningTime(t, r, (100+days)*Hour)
 	}
+}
+
+// sendTwice sends a history and then sends it again, which has to change nothing, and take no more
+// memory and about the same time.
+func sendTwice(t *testing.T, r *Register, today Day, running Tenths, send func()) {
+	timed := func() (time.Duration, Plan, uint64) {
+		began := time.Now()
+		send()
+		took := time.Since(began)
+		expectRunningTime(t, r, running)
+		plan, err := r.Plan(today, 30)
+		must(t, err)
+		return took, plan, uint64(r.state.heap.size)
+	}
+
+	first, want, memory := timed()
+	again, got, memoryAgain := timed()
+	t.Logf("loaded in %v with %d bytes, and again in %v with %d", first, memory, again, memoryAgain)
+	if again > 3*first+time.Second { // The machine may be busy with other work.
+		t.Errorf("it took %v at first, and %v again", first, again)
+	}
+	if memoryAgain > memory {
+		t.Errorf("memory grew from %d bytes to %d", memory, memoryAgain)
+	}
+	if !reflect.DeepEqual(got, want) {
+		t.Errorf("got  %+v\nwant %+v", got, want)
+	}
+}
+
+func TestALongHistoryOfReadingsSentTwice(t *testing.T) {
+	const days, perDay = 1825, 96
+	r := emptyRegister(t)
+	must(t,
+		r.AddMeteredEquipment("gen", "Leeds", 0, 0),
+		r.AddService("gen", Service{Name: "oil", Running: 20_000 * Hour}))
+	sendTwice(t, r, days-1, 175_199, func() {
+		for n := range days * perDay {
+			must(t, r.RecordReading("gen", Day(n/perDay), Tenths(n)))
+		}
+	})
+}
+
+func TestALongHistoryOfJobsSentTwice(t *testing.T) {
+	const days = 50_000
+	r := withGenerator(t)
+	must(t, r.AddService("gen", Service{Name: "battery", Days: 90}))
+	sendTwice(t, r, start+days, (100+days-1)*Hour, func() {
+		for day := range Day(days) {
+			must(t,
+				r.CompleteWithReading("gen", "annual", start+day, Tenths(100+day)*Hour),
+				r.Complete("gen", "battery", start+day))
+		}
+	})
 }
