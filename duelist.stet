@@ -46,6 +46,14 @@ pub type Register {
   claim every method except [remove_equipment] {
     every id, before in old @fleet { @fleet.get(id) is some(unit) and unit.has_all_of(before) }
   }
+  // A job that was entered is known as that job, whatever is recorded after it.
+  claim every method except [remove_equipment] {
+    every id, before in old @fleet {
+      every done: Text, day: Int, shown: Int? {
+        if before.has_job(done, day, shown) { @has_job(id, done, day, shown) }
+      }
+    }
+  }
   claim every method except [set_today] { @today == old @today }
   claim every method except [set_calendar, set_holidays] { identical(@calendars, old @calendars) }
   claim every method except [set_notice] { identical(@notices, old @notices) }
@@ -291,6 +299,10 @@ export fn Register.complete(edit self, id: Str, service: Str, day: Int, shown: I
     @fleet[id].has_gained_job(service, day, shown, (old @fleet)[id])
   }
 
+  // A job that's entered again changes nothing, whatever came between.
+  claim if succeeds { @has_job(id, service, day, shown) }
+  claim if (old self).has_job(id, service, day, shown) { identical(@fleet[id], (old @fleet)[id]) }
+
   claim if succeeds {
     every name, each in @fleet[id].services {
       if name == service or @fleet[id].services[service].includes.has(name) {
@@ -396,6 +408,10 @@ spec fn Register.differs_only_in(self, id: Str, before: Register) -> Bool {
 
 spec fn Register.has_reading(self, id: Str, day: Int, shown: Int) -> Bool {
   @fleet.get(id) is some(unit) and unit.meter is some(meter) and meter.has_read(day, shown)
+}
+
+spec fn Register.has_job(self, id: Str, done: Str, day: Int, shown: Int?) -> Bool {
+  @fleet.get(id) is some(unit) and unit.has_job(done, day, shown)
 }
 
 // A register that was never given a date takes any day to have come.

@@ -92,6 +92,26 @@ pub spec fn Equipment.differs_only_in_meter(self, before: Equipment) -> Bool {
   @branch == before.branch and @start == before.start and identical(@services, before.services)
 }
 
+// Whether each service that `done` resets has been reset on `day`, at the reading that `shown`
+// stands for.
+pub spec fn Equipment.has_job(self, done: Str, day: Int, shown: Int?) -> Bool {
+  if shown is none { return @has_resets(done, day, none) }
+  @meter is some(meter) and any reading in meter.readings {
+    reading.day == day
+      and reading.shown == shown
+      and meter.is_earliest(reading)
+      and @has_resets(done, day, reading.total)
+  }
+}
+
+spec fn Equipment.has_resets(self, done: Str, day: Int, total: Tenths?) -> Bool {
+  @services.has(done) and every name, service in @services {
+    if @job_resets(done, name) {
+      any reset in service.resets { reset.day == day and reset.total == total }
+    }
+  }
+}
+
 // Whether this is `before` with just one more job, and the job's reading if it had a new one.
 pub spec fn Equipment.has_gained_job(
   self,
@@ -189,6 +209,8 @@ pub fn Equipment.replace_meter(edit self, day: Day, last_shown: Tenths, first_sh
 pub fn Equipment.complete(edit self, name: Str, day: Day, shown: Tenths?) fails Problem {
   claim if fails { identical(self, old self) }
   claim if succeeds { @has_gained_job(name, day, shown, old self) }
+  claim if succeeds { @has_job(name, day, shown) }
+  claim if (old self).has_job(name, day, shown) { identical(self, old self) }
 
   // The service and all that it includes now count from this day, and no other is touched.
   claim if succeeds {

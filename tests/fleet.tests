@@ -95,12 +95,15 @@ fn remember(edit records: List<Record>, id: Str, call: Call) {
   }
 }
 
-// Enters each reading and job again. The plain register isn't told, so it has what's right.
+// Enters each reading and job again, which has to leave the register just as it was.
 fn send_again(edit register: Register, records: [Record], date: Int?) {
+  before = copy register
   for record in records {
     problem: Problem? = if record.day > (date else record.day) { :future_record } else { none }
     expect refusal(edit register, record.id, record.call) == problem
   }
+
+  expect register == before
 }
 
 fn expect_running_times(register: Register, fleet: Fleet) {
