@@ -19,6 +19,7 @@ None.
 13. A branch with 0 days of notice is planned as if there were no notice, whatever the others have.
 14. A visit never goes past its last day to give notice.
 15. Overdue work doesn't wait for notice.
+16. Entering a reading or a job again never changes a machine's hours or any due day, whatever was recorded in between.
 
 ## Other rules
 - Each service gives its own window: so many days before its due day, and so many days of grace after it. Grace is counted in days even when running hours set the due day.
@@ -29,7 +30,8 @@ None.
 - A major service may reset a minor one before the minor one's window opens, even when it's grouping that brings the major one forward, within its own window. The minor one is then listed as covered, even on the day that it was last done, and isn't a job of that visit. Unless it's overdue, it's never covered after its window has closed.
 - "Nearby" means near in time, at one branch. A visit never spans two branches.
 - "Recent use" is the average over a number of days that the caller chooses, counted back from the latest reading.
-- Calls don't say which meter a reading came from. One on the day of a replacement is taken as the new meter's if it could be, and otherwise as the old one's. README.md gives the safe order, and what can go wrong in another.
+- A reading, alone or with a job, that has the same day and value as one that the machine already has is that same reading, or the earliest if several match. It adds no hours, and the job counts from it. The machine's first reading and a new meter's first reading count, but a replacement's figure for the old meter doesn't. It's still refused if it's dated after the register's date.
+- Calls don't say which meter a reading came from. A new one on the day of a replacement is taken as the new meter's if it could be, and otherwise as the old one's. README.md gives the safe order, and what can go wrong in another.
 - A wrong record can't be removed by itself. It's corrected by removing the machine and entering it again.
 - A service is due on the day that its limit is reached. If both limits fall on one day, the cause is given as days.
 - Hours that ran out between two readings are dated as if use was steady between them.

@@ -72,7 +72,9 @@ func main() {
 
 - The register is in memory, and has no clock. Your program keeps the records, and loads them when it starts, oldest first.
 - Call `SetToday` before any record, and again whenever the date changes. A reading, replacement or job that's dated after it is refused with `ErrFutureRecord`. Without a date, a mistyped future year gets in.
-- On the day that a meter is replaced, give the old meter's readings and jobs first, then the replacement, and then the new meter's. Otherwise a meter that had run very little can be mistaken for the new one. If one showing 20 hours is replaced by one at 0, and that morning's job is entered afterwards, the machine gains 20 false hours. The service then falls due 20 hours late, and true readings under 20 are refused.
+- On the day that a meter is replaced, give the old meter's readings and jobs first, then the replacement, and then the new meter's. Otherwise the old meter can be mistaken for the new one, if it had run very little, or if the new one is a used meter with a similar reading. Say that 20 hours is replaced by 0, or 5,100 by 5,080, and that morning's job is then entered for the first time. Unless its reading was already recorded, the machine gains 20 false hours. The service then falls due 20 hours late, and true readings below the job's are refused.
+- It's safe to send readings and jobs again. A reading, alone or with a job, that has the same day and value as one that the machine already has is that same reading. It's accepted and adds no hours, and the job counts from it.
+- **Two meters that show one value on one day can't be told apart,** even in the safe order. The new meter's reading is taken as the old one's, so its hours aren't counted until its next reading, and a job that came with it counts from too few hours, and falls due early.
 - A replacement that's entered again, with the same day and readings, is refused with `ErrRepeatedReplacement`, and adds no hours.
 - To correct a record, change an interval or move a machine, remove the equipment and enter it again.
 - `SetCalendar` gives a branch its shut weekdays and closures, and `SetHolidays` gives the closures of every branch. Each replaces the setting before. A visit's range may have shut days inside it, so ask `IsOpen` before you move one.
@@ -100,8 +102,9 @@ Records:
 Meters:
 - Replacing a meter keeps all the hours up to its last reading.
 - A machine's hours never go down. Between any two readings, they rise by at most 24 a day, counting both the first day and the last.
-- A reading, even a late one, is counted on the newest meter of its day that could have shown it. On the day of a replacement that can be the wrong meter, so keep to the order under "Use it".
-- A replacement with the same day and readings as one that the machine already has is refused, whatever was recorded in between. A repeated reading or job has no such protection.
+- A reading with the same day and value as any that the machine has is the earliest of those, and changes nothing, whatever was recorded in between. A job that comes with it counts from that reading.
+- Any other reading, even a late one, is counted on the newest meter of its day that could have shown it. On the day of a replacement that can be the wrong meter, so keep to the order under "Use it".
+- A replacement with the same day and readings as one that the machine already has is refused, whatever was recorded in between.
 
 Calendars and notice:
 - A calendar and the holidays are each accepted exactly when they're valid, and shut just the days that were entered. A branch is open exactly when neither shuts it.

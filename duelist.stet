@@ -216,7 +216,8 @@ export fn Register.add_service(edit self, id: Str, service: NewService) fails Pr
   unit.add_service(service.name, checked_terms(service), service.includes)
 }
 
-// Records what a machine's meter showed on a day. Readings may come in any order.
+// Records what a machine's meter showed on a day. Readings may come in any order. One with the same
+// day and value as a reading that the machine has is that reading, and changes nothing.
 export fn Register.record_reading(edit self, id: Str, day: Int, shown: Int) fails Problem {
   claim if fails { identical(self, old self) }
   claim @differs_only_in(id, old self)
@@ -242,8 +243,8 @@ export fn Register.record_reading(edit self, id: Str, day: Int, shown: Int) fail
 }
 
 // Records that a meter was taken out showing `last_shown`, for one that shows `first_shown`. From
-// then on, a reading of that day is taken as the new meter's if it could be. A replacement with the
-// same day and readings as one that the machine already has is refused.
+// then on, a new reading of that day is taken as the new meter's if it could be. A replacement with
+// the same day and readings as one that the machine already has is refused.
 export fn Register.replace_meter(edit self, id: Str, day: Int, last_shown: Int, first_shown: Int)
     fails Problem {
   claim if fails { identical(self, old self) }

@@ -34,7 +34,8 @@ pub fn Meter.new(day: Day, shown: Tenths) -> Meter {
 
 pub fn Meter.latest(self) -> Reading { @readings[@readings.size - 1] }
 
-// Adds a reading, which may be older than others. Returns the accumulated hours that it stands for.
+// Adds a reading, which may be older than others, unless the meter has it already. Returns the
+// accumulated hours that it stands for.
 pub fn Meter.record(edit self, day: Day, shown: Tenths) -> Tenths fails Problem {
   spec latest = (old self).latest()
 
@@ -57,6 +58,9 @@ pub fn Meter.record(edit self, day: Day, shown: Tenths) -> Tenths fails Problem 
 
   var at = @readings.partition_point(reading => reading.day <= day)
   if at == 0 { fail :before_start }
+
+  // Placing a repeat afresh could count it on a meter that has been fitted since.
+  if @earliest_with(day, shown) is some(same) { return same.total }
 
   // A day has no clock time, so a reading may belong before others of its own day, and even before
   // a replacement. It goes in the last place where it fits.
@@ -159,6 +163,20 @@ pub spec fn Meter.fits(self, at: Int, day: Int, shown: Int) -> Bool {
 
 spec fn could_run(tenths: Int, days_apart: Int) -> Bool {
   days_apart >= 0 and 0 <= tenths <= (days_apart + 1) * 240
+}
+
+fn Meter.earliest_with(self, day: Day, shown: Tenths) -> Reading? {
+  claim (result is not none) == @has_read(day, shown)
+  claim if result is some(found) {
+    found.day == day and found.shown == shown and @is_earliest(found) and @accepts(day, shown)
+  }
+
+  for at in @readings.partition_point(reading => reading.day < day)..@readings.size {
+    if @readings[at].day > day { break }
+    if @readings[at].shown == shown { return @readings[at] }
+  }
+
+  none
 }
 
 fn total_after(earlier: Reading, shown: Tenths) -> Int { earlier.total + shown - earlier.shown }

@@ -121,6 +121,7 @@ func (r *Register) AddService(id string, service Service) error {
 }
 
 // RecordReading records what a machine's meter showed on a day. It may be older than other readings.
+// One with the same day and value as a reading that the machine has is that reading, and adds no hours.
 func (r *Register) RecordReading(id string, day Day, shown Tenths) error {
 	return r.edit([]string{id}, func(s *C.state, result *outcome) C.duelist_TryStatus {
 		return C.duelist_try_Register_record_reading(
@@ -130,7 +131,7 @@ func (r *Register) RecordReading(id string, day Day, shown Tenths) error {
 
 // ReplaceMeter records that a meter was taken out showing lastShown, for one that shows firstShown.
 // Call it after giving the old meter's readings and jobs from that day, and before any from the new
-// meter. From then on, a reading of that day is taken as the new meter's if it could be.
+// meter. From then on, a new reading of that day is taken as the new meter's if it could be.
 // The same day and readings, given again for a machine, are refused with ErrRepeatedReplacement.
 func (r *Register) ReplaceMeter(id string, day Day, lastShown, firstShown Tenths) error {
 	return r.edit([]string{id}, func(s *C.state, result *outcome) C.duelist_TryStatus {
