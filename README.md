@@ -93,11 +93,12 @@ These hold for every input to the Stet library. They don't cover the Go package,
 A service *counts from* its latest job up to the plan's day, or else from the start of its machine's records.
 
 Records:
-- A machine, a service, a reading, a replacement and a job are each accepted exactly when they're valid, and kept as they were entered.
+- A machine, a service, a reading, a replacement and a job are each accepted exactly when they're valid, and kept as they were entered. A repeated reading or job is kept just once.
 - A refused call changes nothing. No call with valid UTF-8 text panics, unless memory runs out.
 - A call changes no machine but the one that it names. Only removing a machine loses a service, a job, a reading or a replacement.
 - Once the register has a date, it refuses any reading, replacement or job that's dated after it. A new machine may still start later. The last date that was accepted is the one that counts, and giving it changes no machine.
 - Completing a service resets it and all that it includes, at any depth, and nothing else. The latest job counts, in whatever order the jobs were entered.
+- A job that's entered again leaves its machine just as it was, whatever was recorded in between.
 
 Meters:
 - Replacing a meter keeps all the hours up to its last reading.
@@ -137,9 +138,10 @@ Notice in a plan:
 - Which visit a job joins, that a service is covered whenever the work of its visit includes it, that a visit offers every day that would suit it, the day that it proposes before any notice, and the order of the lists.
 - That a branch has only one catch-up visit, and that a service which would be blocked is covered whenever a visit can do so.
 - That a branch with no overdue work gets the fewest visits possible, which is compared with trying every choice of open days.
+- That a long history takes about as long to send again as it did to load, and no more memory.
 - The Go package and the caller, including several goroutines at once.
 
-The whole register is also compared with a plain one after each of a long run of calls, on four machines at two branches. Those include late, future and refused records, and removals, with and without a date. After each, every replacement so far is entered again. Plans with drawn calendars, holidays and notice are compared with a plain planner that lists every day.
+The whole register is also compared with a plain one after each of a long run of calls, on four machines at two branches. Those include late, future and refused records, and removals, with and without a date. After each, every reading, job and replacement so far is entered again. Plans with drawn calendars, holidays and notice are compared with a plain planner that lists every day.
 
 ## What's checked at run time
 - The Go package refuses a name that isn't valid UTF-8, and any call on a closed register.

@@ -46,14 +46,6 @@ pub type Register {
   claim every method except [remove_equipment] {
     every id, before in old @fleet { @fleet.get(id) is some(unit) and unit.has_all_of(before) }
   }
-  // A job that was entered is known as that job, whatever is recorded after it.
-  claim every method except [remove_equipment] {
-    every id, before in old @fleet {
-      every done: Text, day: Int, shown: Int? {
-        if before.has_job(done, day, shown) { @has_job(id, done, day, shown) }
-      }
-    }
-  }
   claim every method except [set_today] { @today == old @today }
   claim every method except [set_calendar, set_holidays] { identical(@calendars, old @calendars) }
   claim every method except [set_notice] { identical(@notices, old @notices) }
@@ -300,7 +292,7 @@ export fn Register.complete(edit self, id: Str, service: Str, day: Int, shown: I
     @fleet[id].has_gained_job(service, day, shown, (old @fleet)[id])
   }
 
-  // A job that's entered again changes nothing, whatever came between.
+  // A job that's entered again changes nothing, whatever came between (see jobs_stay_known).
   claim if succeeds { @has_job(id, service, day, shown) }
   claim if (old self).has_job(id, service, day, shown) { identical(@fleet[id], (old @fleet)[id]) }
 
@@ -412,7 +404,9 @@ spec fn Register.has_reading(self, id: Str, day: Int, shown: Int) -> Bool {
 }
 
 spec fn Register.has_job(self, id: Str, done: Str, day: Int, shown: Int?) -> Bool {
-  @fleet.get(id) is some(unit) and unit.has_job(done, day, shown)
+  @fleet.get(id) is some(unit)
+    and Day.of(day) is some(checked)
+    and unit.has_job(done, checked, shown)
 }
 
 // A register that was never given a date takes any day to have come.

@@ -10,9 +10,9 @@ pub data Terms { days: Period?, tenths: RunningPeriod?, early_days: Days, grace_
 // A point that a service's limits count from. `total` is the accumulated hours, if they were read.
 pub data Reset { day: Day, total: Tenths? }
 
-// `includes` has every smaller service that this one resets, at any depth. `resets` has one for
-// each completed job that reset it, in no order.
-pub data Service { terms: Terms, includes: Set<Text>, resets: List<Reset> }
+// `includes` has every smaller service that this one resets, at any depth. `resets` has the
+// points at which completed jobs reset it, each just once, however often its job was entered.
+pub data Service { terms: Terms, includes: Set<Text>, resets: Set<Reset> }
 
 pub type Equipment {
   pub readonly branch: Text,
@@ -51,7 +51,9 @@ pub spec fn Equipment.job_resets(self, done: Str, name: Str) -> Bool {
 // value still stands for the same reading.
 pub spec fn Equipment.has_all_of(self, before: Equipment) -> Bool {
   has_jobs = every name, was in before.services {
-    @services.get(name) is some(service) and every reset in was.resets { service.resets.has(reset) }
+    @services.get(name) is some(service)
+      and identical(service.includes, was.includes)
+      and every reset in was.resets { service.resets.has(reset) }
   }
 
   was = before.meter else return has_jobs
@@ -92,31 +94,37 @@ pub spec fn Equipment.differs_only_in_meter(self, before: Equipment) -> Bool {
   @branch == before.branch and @start == before.start and identical(@services, before.services)
 }
 
-// Whether each service that `done` resets has been reset on `day`, at the reading that `shown`
-// stands for.
-pub spec fn Equipment.has_job(self, done: Str, day: Int, shown: Int?) -> Bool {
-  if shown is none { return @has_resets(done, day, none) }
+// Whether the job has been entered, and counts from the reading that its day and value stand for.
+pub spec fn Equipment.has_job(self, done: Str, day: Day, shown: Int?) -> Bool {
+  if shown is none { return @has_resets(done, Reset { day, total: none }) }
   @meter is some(meter) and any reading in meter.readings {
     reading.day == day
       and reading.shown == shown
       and meter.is_earliest(reading)
-      and @has_resets(done, day, reading.total)
+      and @has_resets(done, Reset { day, total: reading.total })
   }
 }
 
-spec fn Equipment.has_resets(self, done: Str, day: Int, total: Tenths?) -> Bool {
-  @services.has(done) and every name, service in @services {
-    if @job_resets(done, name) {
-      any reset in service.resets { reset.day == day and reset.total == total }
-    }
+spec fn Equipment.has_resets(self, done: Str, reset: Reset) -> Bool {
+  @services.get(done) is some(major) and major.resets.has(reset) and every name in major.includes {
+    @services.get(name) is some(minor) and minor.resets.has(reset)
   }
 }
 
-// Whether this is `before` with just one more job, and the job's reading if it had a new one.
+// A machine that has lost nothing still knows each job that was entered as that same job.
+pub proof fn jobs_stay_known(before: Equipment, after: Equipment) {
+  require after.has_all_of(before)
+
+  claim every done: Text, day: Day, shown: Int? {
+    if before.has_job(done, day, shown) { after.has_job(done, day, shown) }
+  }
+}
+
+// Whether this is `before` with just this job and its reading added, if it didn't have them.
 pub spec fn Equipment.has_gained_job(
   self,
   done: Str,
-  day: Int,
+  day: Day,
   shown: Int?,
   before: Equipment,
 ) -> Bool {
@@ -133,11 +141,11 @@ pub spec fn Equipment.has_gained_job(
   }
 }
 
-// Whether the services are as they were, but for one more reset on each that `done` resets.
+// Whether the services are as they were, but that each that `done` resets has this reset too.
 spec fn Equipment.has_gained_resets(
   self,
   done: Str,
-  day: Int,
+  day: Day,
   total: Tenths?,
   before: Equipment,
 ) -> Bool {
@@ -145,13 +153,10 @@ spec fn Equipment.has_gained_resets(
     @services.get(name) is some(service)
       and service.terms == was.terms
       and identical(service.includes, was.includes)
-      and if before.job_resets(done, name) {
-        service.resets.last() is some(reset)
-          and service.resets == was.resets + [reset]
-          and reset.day == day
-          and reset.total == total
-      } else {
-        service.resets == was.resets
+      and every reset: Reset {
+        service.resets.has(reset)
+          == (was.resets.has(reset)
+            or (before.job_resets(done, name) and reset == Reset { day, total }))
       }
   }
 }
@@ -185,7 +190,7 @@ pub fn Equipment.add_service(edit self, name: Str, terms: Terms, included: [Text
     includes.add_all(service.includes)
   }
 
-  @services[name] = Service { terms, includes, resets: [] }
+  @services[name] = Service { terms, includes, resets: Set() }
 }
 
 pub fn Equipment.record_reading(edit self, day: Day, shown: Tenths) -> Tenths fails Problem {
@@ -244,8 +249,27 @@ pub fn Equipment.complete(edit self, name: Str, day: Day, shown: Tenths?) fails 
   if counts_hours and shown is none { fail :reading_needed }
 
   total: Tenths? = if shown is some(tenths) { @record_reading(day, tenths) } else { none }
-  for other, edit service in @services {
-    if names.has(other) { service.resets.push(Reset { day, total }) }
+  add_reset(edit @services, names, Reset { day, total })
+}
+
+fn add_reset(edit services: Map<Text, Service>, names: Set<Text>, reset: Reset) {
+  claim services.keys() == (old services).keys()
+  claim every name, was in old services {
+    services.get(name) is some(service)
+      and service.terms == was.terms
+      and identical(service.includes, was.includes)
+      and (every other: Reset {
+        service.resets.has(other) == (was.resets.has(other) or (names.has(name) and other == reset))
+      })
+      and if not names.has(name) or was.resets.has(reset) { identical(service, was) }
+  }
+
+  claim if every name, was in old services { not names.has(name) or was.resets.has(reset) } {
+    identical(services, old services)
+  }
+
+  for name, edit service in services {
+    if names.has(name) { service.resets.add(reset) }
   }
 }
 

@@ -141,7 +141,7 @@ func (r *Register) ReplaceMeter(id string, day Day, lastShown, firstShown Tenths
 }
 
 // Complete records a finished job, which resets the service and all that it includes. If any of
-// those has a limit in running time, use CompleteWithReading.
+// those has a limit in running time, use CompleteWithReading. A job that's given again changes nothing.
 func (r *Register) Complete(id, service string, day Day) error {
 	return r.complete(id, service, day, C.duelist_IntOrNone{})
 }

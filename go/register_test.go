@@ -81,6 +81,29 @@ func TestJustOneOfSeveralGoroutinesRecordsAReplacement(t *testing.T) {
 	expectRunningTime(t, r, 101*Hour)
 }
 
+func TestSeveralGoroutinesRetryAnImport(t *testing.T) {
+	const workers = 8
+	r := withGenerator(t)
+	results := make(chan error)
+	for range workers {
+		go func() {
+			before := r.CompleteWithReading("gen", "oil", start+30, 120*Hour)
+			replaced := r.ReplaceMeter("gen", start+30, 120*Hour, 100*Hour)
+			if errors.Is(replaced, ErrRepeatedReplacement) {
+				replaced = nil
+			}
+			results <- errors.Join(before, replaced, r.RecordReading("gen", start+30, 103*Hour))
+		}()
+	}
+
+	for range workers {
+		if err := <-results; err != nil {
+			t.Error(err)
+		}
+	}
+	expectRunningTime(t, r, 123*Hour)
+}
+
 func TestANewMeterStartsOnItsDay(t *testing.T) {
 	r := withGenerator(t)
 	must(t,
