@@ -12,7 +12,8 @@ import ./visits {
 }
 
 // A service that has only an hours limit, on a machine with no recent use to project from.
-pub data Undated { branch: Text, equipment: Text, service: Text }
+// `last_read` is the day of the meter's latest reading, up to the plan's day.
+pub data Undated { branch: Text, equipment: Text, service: Text, last_read: Day? }
 
 // A job with no open day left in its window, and the nearest open day on either side of that. The
 // earlier one is left out unless it's today or later, and after the day that the job counts from.
@@ -276,7 +277,9 @@ fn list_jobs(
             and job.due == due
         }
       } else {
-        result.1.has(Undated { branch: unit.branch, equipment: id, service: name })
+        any item in result.1 {
+          item.branch == unit.branch and item.equipment == id and item.service == name
+        }
       }
     }
   }
@@ -326,7 +329,7 @@ fn list_jobs(
       if next_job(id, unit, name, today, recent_days) is some(job) {
         jobs.push(job)
       } else {
-        undated.push(Undated { branch: unit.branch, equipment: id, service: name })
+        undated.push(Undated { branch: unit.branch, equipment: id, service: name, last_read: none })
       }
     }
   }
@@ -354,5 +357,7 @@ fn next_job(id: Str, unit: Equipment, name: Str, today: Day, recent_days: Period
     includes: service.includes.keys(),
     counts_from: unit.last_reset(service, today).day,
     due: try next_due(unit, name, today, recent_days),
+    is_hours_unknown: false,
+    last_read: none,
   }
 }

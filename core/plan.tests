@@ -38,6 +38,6 @@ test "a service with no date is still listed" {
   var unit = Equipment.new("York", 0, 0)
   unit.add_service("belt", Terms { days: none, tenths: 500, early_days: 0, grace_days: 0 }, [])
   plan = plan_for(Map.of_pairs([("g", unit)]), 100)
-  expect plan.undated == [Undated { branch: "York", equipment: "g", service: "belt" }]
+  expect plan.undated == [Undated { branch: "York", equipment: "g", service: "belt", last_read: 0 }]
   expect outline(plan).is_empty()
 }

@@ -10,7 +10,16 @@ fn shut_on(days: [Day]) -> OpenDays {
 
 fn job(service: Str, earliest: Int, day: Int, latest: Int, includes: List<Text> = []) -> Job {
   due = Due { day, cause: :days, earliest, latest }
-  Job { branch: "Leeds", equipment: "generator", service, includes, counts_from: 0, due }
+  Job {
+    branch: "Leeds",
+    equipment: "generator",
+    service,
+    includes,
+    counts_from: 0,
+    due,
+    is_hours_unknown: false,
+    last_read: none,
+  }
 }
 
 // Shows each visit as its day, its range of days, its jobs and then those that they cover.

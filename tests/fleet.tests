@@ -132,6 +132,7 @@ fn expect_services(plan: Plan, fleet: Fleet, today: Int, recent_days: Int) {
           branch: machine.branch,
           equipment,
           service: service.name,
+          last_read: none,
         })
 
         continue
@@ -155,6 +156,8 @@ fn expect_services(plan: Plan, fleet: Fleet, today: Int, recent_days: Int) {
           },
           latest: day + service.grace_days,
         },
+        is_hours_unknown: false,
+        last_read: none,
       }
 
       expect planned.any(job => Job { ..job, includes: job.includes.sorted() } == expected)
