@@ -74,6 +74,25 @@ pub fn next_due(unit: Equipment, name: Str, today: Day, recent_days: Period) -> 
   due_on(found.day, cause, service, counts_from)
 }
 
+// Whether the service has an hours limit, for which no day was measured or can be projected.
+pub spec fn has_undated_hours(unit: Equipment, name: Str, today: Day, recent_days: Period) -> Bool {
+  unit.services.get(name) is some(service)
+    and service.terms.tenths is not none
+    and hours_crossing(unit, name, today, recent_days) is none
+}
+
+// Whether `day` is that of the meter's latest reading up to `today`. It's none if there's no such
+// reading, or if the service has no hours limit.
+pub spec fn is_last_read(day: Day?, unit: Equipment, name: Str, today: Day) -> Bool {
+  service = unit.services.get(name) else return false
+  if service.terms.tenths is none or today < unit.start.day { return day is none }
+  unit.meter is some(meter)
+    and day is some(latest)
+    and latest <= today
+    and (any reading in meter.readings { reading.day == latest })
+    and every reading in meter.readings { reading.day <= latest or reading.day > today }
+}
+
 fn hours_crossing(unit: Equipment, name: Str, today: Day, recent_days: Period) -> usage.Crossing? {
   require unit.services.has(name)
 

@@ -1,7 +1,7 @@
 // Sorts every service of every machine into visits, blocked work, and those with no date yet, and
 // lists those that are overdue.
 
-import ./due { next_due }
+import ./due { has_undated_hours, is_last_read, next_due }
 import ./equipment { Equipment }
 import ./notice { Notices, is_put_back, with_notice }
 import ./open_days { OpenDays, Openings }
@@ -70,6 +70,21 @@ pub fn make_plan(
 
   claim every item: Undated {
     result.undated.count_of(item) == once_if(has_no_date(item, fleet, today, recent_days))
+  }
+
+  // An hours limit that has no day is never hidden. Its service is undated or marked, and no other
+  // is marked. Each entry with an hours limit says when its meter was last read.
+  claim every job: Job {
+    if times_planned(result, job) > 0 {
+      fleet.get(job.equipment) is some(unit)
+        and job.is_hours_unknown == has_undated_hours(unit, job.service, today, recent_days)
+        and is_last_read(job.last_read, unit, job.service, today)
+    }
+  }
+
+  claim every item in result.undated {
+    fleet.get(item.equipment) is some(unit)
+      and is_last_read(item.last_read, unit, item.service, today)
   }
 
   (jobs, undated) = list_jobs(fleet, today, recent_days)

@@ -127,12 +127,13 @@ fn expect_services(plan: Plan, fleet: Fleet, today: Int, recent_days: Int) {
   expect plan.overdue.size == late.size and late.all(job => plan.overdue.has(job))
   for equipment, machine in fleet {
     for service in machine.services {
+      last_read = machine.last_read(service, today)
       (day, cause) = machine.due(service, today, recent_days) else {
         expect plan.undated.has(Undated {
           branch: machine.branch,
           equipment,
           service: service.name,
-          last_read: none,
+          last_read,
         })
 
         continue
@@ -156,8 +157,8 @@ fn expect_services(plan: Plan, fleet: Fleet, today: Int, recent_days: Int) {
           },
           latest: day + service.grace_days,
         },
-        is_hours_unknown: false,
-        last_read: none,
+        is_hours_unknown: machine.is_hours_unknown(service, today, recent_days),
+        last_read,
       }
 
       expect planned.any(job => Job { ..job, includes: job.includes.sorted() } == expected)
@@ -252,6 +253,7 @@ fn compare_run(seed: Int, gives_dates: Bool) -> Set<Text> {
     for visit in plan.visits {
       if not visit.covered.is_empty() { met.add("covered") }
       if visit.jobs.any(job => job.equipment != visit.jobs[0].equipment) { met.add("shared visit") }
+      if visit.jobs.any(job => job.is_hours_unknown) { met.add("hours unknown") }
       for job in visit.jobs { met.add(job.due.cause.name) }
     }
   }
@@ -277,6 +279,7 @@ test "the drawn calls reach the awkward cases, and each refusal that depends on 
   expect Cause.all.all(cause => met.has(cause.name))
   for case in [
     "several included", "old meter", "either meter", "late job", "covered", "shared visit",
+    "hours unknown",
   ] {
     expect met.has(case)
   }

@@ -196,6 +196,17 @@ pub fn Machine.due(self, service: NewService, today: Int, recent_days: Int) -> (
   limits.sorted_by(limit => limit.0).first()
 }
 
+// Whether the service has an hours limit, and would have no day without its limit in days.
+pub fn Machine.is_hours_unknown(self, service: NewService, today: Int, recent_days: Int) -> Bool {
+  service.tenths is not none
+    and @due(NewService { ..service, days: none }, today, recent_days) is none
+}
+
+pub fn Machine.last_read(self, service: NewService, today: Int) -> Int? {
+  if service.tenths is none { return none }
+  timeline(@dials).map(point => point.day).filter(day => day <= today).max()
+}
+
 fn hours_limit(known: [Point], target: Int, recent_days: Int) -> (Int, Cause)? {
   if known.find_where(point => point.tenths >= target) is some(at) {
     return (day_reached(known[at - 1], known[at], target), :hours)
