@@ -20,6 +20,7 @@ None.
 14. A visit never goes past its last day to give notice.
 15. Overdue work doesn't wait for notice.
 16. Entering a reading or a job again never changes a machine's hours or any due day, whatever was recorded in between.
+17. A service with an hours limit that has no day is always either undated or marked as "hours unknown", and no other service is marked.
 
 ## Other rules
 - Each service gives its own window: so many days before its due day, and so many days of grace after it. Grace is counted in days even when running hours set the due day.
@@ -37,6 +38,8 @@ None.
 - Hours that ran out between two readings are dated as if use was steady between them.
 - If the recent days began between two readings, they get a steady share of the hours between those. If the records are younger, the rate is measured from the first reading. It's never taken as more than 24 hours a day. A meter that nobody reads is taken to keep running, so work can be overdue on a projection alone.
 - There's no projection if the meter didn't move in that time, if all readings are from one day, or if the day would be past the year 9999.
+- A job is marked as "hours unknown" when no day was measured or projected for its hours limit. The mark changes no due day, window or visit.
+- Every job or undated entry with an hours limit gives the day of its meter's latest reading, up to the plan's day. Jobs' readings, replacements and the first reading all count. If the records start after the plan's day, it gives none.
 - The register's date is the last one given, later or earlier. One out of range is refused. A register that was never given a date accepts future records.
 - Giving a date changes no record that's already in. Equipment may start on a future day, and a plan may be made for any day.
 - A future record has an error of its own, which comes after those for an unknown machine and a number out of range, and before all others.

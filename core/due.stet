@@ -74,11 +74,31 @@ pub fn next_due(unit: Equipment, name: Str, today: Day, recent_days: Period) -> 
   due_on(found.day, cause, service, counts_from)
 }
 
+pub fn is_hours_unknown(unit: Equipment, name: Str, today: Day, recent_days: Period) -> Bool {
+  require unit.services.has(name)
+
+  unit.services[name].terms.tenths is not none
+    and hours_crossing(unit, name, today, recent_days) is none
+}
+
+pub fn last_read(unit: Equipment, name: Str, today: Day) -> Day? {
+  require unit.services.has(name)
+
+  claim is_last_read(result, unit, name, today)
+
+  if unit.services[name].terms.tenths is none { return none }
+  meter = try unit.meter
+  known = meter.readings.partition_point(reading => reading.day <= today)
+  meter.readings[..known].last()?.day
+}
+
 // Whether the service has an hours limit, for which no day was measured or can be projected.
 pub spec fn has_undated_hours(unit: Equipment, name: Str, today: Day, recent_days: Period) -> Bool {
   unit.services.get(name) is some(service)
-    and service.terms.tenths is not none
-    and hours_crossing(unit, name, today, recent_days) is none
+    and service.terms.tenths is some(limit)
+    and unit.meter is some(meter)
+    and unit.last_reset(service, today).total is some(from)
+    and usage.crossing(meter, from + limit, today, recent_days) is none
 }
 
 // Whether `day` is that of the meter's latest reading up to `today`. It's none if there's no such

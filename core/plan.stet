@@ -1,7 +1,7 @@
 // Sorts every service of every machine into visits, blocked work, and those with no date yet, and
 // lists those that are overdue.
 
-import ./due { has_undated_hours, is_last_read, next_due }
+import ./due { has_undated_hours, is_hours_unknown, is_last_read, last_read, next_due }
 import ./equipment { Equipment }
 import ./notice { Notices, is_put_back, with_notice }
 import ./open_days { OpenDays, Openings }
@@ -179,6 +179,8 @@ spec fn is_next_job(
     and job.includes == service.includes.keys()
     and job.counts_from == unit.last_reset(service, today).day
     and job.due == next_due(unit, job.service, today, recent_days)
+    and job.is_hours_unknown == is_hours_unknown(unit, job.service, today, recent_days)
+    and job.last_read == last_read(unit, job.service, today)
 }
 
 spec fn has_no_date(
@@ -191,6 +193,7 @@ spec fn has_no_date(
     and unit.services.has(item.service)
     and item.branch == unit.branch
     and next_due(unit, item.service, today, recent_days) is none
+    and item.last_read == last_read(unit, item.service, today)
 }
 
 // Returns the visits, and the jobs that are blocked.
@@ -292,9 +295,12 @@ fn list_jobs(
             and job.due == due
         }
       } else {
-        any item in result.1 {
-          item.branch == unit.branch and item.equipment == id and item.service == name
-        }
+        result.1.has(Undated {
+          branch: unit.branch,
+          equipment: id,
+          service: name,
+          last_read: last_read(unit, name, today),
+        })
       }
     }
   }
@@ -344,7 +350,12 @@ fn list_jobs(
       if next_job(id, unit, name, today, recent_days) is some(job) {
         jobs.push(job)
       } else {
-        undated.push(Undated { branch: unit.branch, equipment: id, service: name, last_read: none })
+        undated.push(Undated {
+          branch: unit.branch,
+          equipment: id,
+          service: name,
+          last_read: last_read(unit, name, today),
+        })
       }
     }
   }
@@ -372,7 +383,7 @@ fn next_job(id: Str, unit: Equipment, name: Str, today: Day, recent_days: Period
     includes: service.includes.keys(),
     counts_from: unit.last_reset(service, today).day,
     due: try next_due(unit, name, today, recent_days),
-    is_hours_unknown: false,
-    last_read: none,
+    is_hours_unknown: is_hours_unknown(unit, name, today, recent_days),
+    last_read: last_read(unit, name, today),
   }
 }
