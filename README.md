@@ -24,7 +24,7 @@ The small caller, go/cmd/duereport, prints this:
     Blocked at Leeds: door-1 alarm test, due 2027-02-06 by days
       open before its window on 2027-02-05
       open after its window on 2027-02-08
-    No date yet at York: generator-2 belt
+    No date yet at York: generator-2 belt, last read 2027-01-04
 
 ## Use it
 Add `require duelist v0.0.0` and `replace duelist => PATH/go` to your go.mod, where PATH is this folder. `go doc -all duelist` lists the calls.
@@ -82,6 +82,7 @@ func main() {
 - **A branch can still get short notice.** A visit never goes past its last day, so that no window is missed and overdue work doesn't wait. If that day is too soon, the visit offers it alone. To find those, test `visit.Day < today+duelist.Day(notice)`, and warn the branch at once.
 - Order the work in both a visit's `Overdue` and its `Jobs`. A branch with overdue work gets a visit marked `CatchUp`, on its first open day. `Plan.Overdue` lists the same services again, including any that are covered, so don't order from it too.
 - `Plan.Blocked` has the services with no open day left in their windows. They're in no visit, so the team has to choose a day, or they become overdue.
+- A job that's marked `HoursUnknown` has an hours limit with no measured or projected day, so its due day goes by days alone, and may be too late. Have its meter read, and those of `Plan.Undated` too. For any service with an hours limit, `LastRead` is the day of the latest reading.
 - A plan has only the next occurrence of each service, however far off. Take the visits that you need, and plan again as jobs are completed.
 - NOTES.md has the rules that SPEC.md leaves open, such as when work counts as overdue.
 
@@ -120,6 +121,7 @@ Due days:
 
 The plan:
 - Every service is in the plan just once: in a visit, blocked or undated. Nothing else is in it. A service is also on the overdue list, once, exactly when its window has closed.
+- A service whose hours limit has no measured or projected day is either undated or marked as "hours unknown", and no other is marked. Each service with an hours limit, and no other, gives the day of its meter's latest reading up to the plan's day, unless its records start later.
 - A visit has only its own branch's services. Every day that it offers is today or later, and is inside the window of each of its `Jobs`.
 - A visit's first day, its last and the one that it proposes are all open at its branch.
 - A covered service is included in one of the visit's jobs, or in its overdue work. Unless it's overdue, its window hasn't closed by the visit's last day, though it may not have opened.

@@ -35,7 +35,9 @@ type Job struct {
 	CountsFrom                 Day      // Its last reset, or the start of the equipment's records.
 	Due                        Day
 	Cause                      Cause
-	Earliest, Latest           Day // Its allowed window, including both days.
+	Earliest, Latest           Day  // Its allowed window, including both days.
+	HoursUnknown               bool // It has an hours limit with no measured or projected day, so it may be due sooner.
+	LastRead                   *Day // Its meter's latest reading up to the plan's day, or nil with no such reading or no hours limit.
 }
 
 // Blocked is a service that isn't overdue, but has no open day left in its window.
@@ -46,7 +48,10 @@ type Blocked struct {
 }
 
 // Undated names a service that has no due day yet.
-type Undated struct{ Branch, Equipment, Service string }
+type Undated struct {
+	Branch, Equipment, Service string
+	LastRead                   *Day // Its meter's latest reading up to the plan's day, or nil if its records start later.
+}
 
 // Cause is the limit that set a job's due day.
 type Cause uint8
@@ -115,29 +120,34 @@ func copyVisit(visit *C.duelist_Visit) Visit {
 
 func copyJob(job *C.duelist_Job) Job {
 	return Job{
-		Branch:     copyText(&job.branch),
-		Equipment:  copyText(&job.equipment),
-		Service:    copyText(&job.service),
-		Includes:   copyList(&job.includes.data, job.includes.size, copyText),
-		CountsFrom: Day(job.counts_from),
-		Due:        Day(job.due.day),
-		Cause:      Cause(job.due.cause),
-		Earliest:   Day(job.due.earliest),
-		Latest:     Day(job.due.latest),
+		Branch:       copyText(&job.branch),
+		Equipment:    copyText(&job.equipment),
+		Service:      copyText(&job.service),
+		Includes:     copyList(&job.includes.data, job.includes.size, copyText),
+		CountsFrom:   Day(job.counts_from),
+		Due:          Day(job.due.day),
+		Cause:        Cause(job.due.cause),
+		Earliest:     Day(job.due.earliest),
+		Latest:       Day(job.due.latest),
+		HoursUnknown: bool(job.is_hours_unknown),
+		LastRead:     copyDay(job.last_read),
 	}
 }
 
 func copyBlocked(entry *C.duelist_Blocked) Blocked {
-	blocked := Blocked{Job: copyJob(&entry.job), OpenAfter: Day(entry.open_after)}
-	if entry.open_before.is_some {
-		day := Day(entry.open_before.value)
-		blocked.OpenBefore = &day
-	}
-	return blocked
+	return Blocked{copyJob(&entry.job), copyDay(entry.open_before), Day(entry.open_after)}
 }
 
 func copyUndated(item *C.duelist_Undated) Undated {
-	return Undated{copyText(&item.branch), copyText(&item.equipment), copyText(&item.service)}
+	return Undated{copyText(&item.branch), copyText(&item.equipment), copyText(&item.service), copyDay(item.last_read)}
+}
+
+func copyDay(optional C.duelist_IntOrNone) *Day {
+	if !optional.is_some {
+		return nil
+	}
+	day := Day(optional.value)
+	return &day
 }
 
 func copyText(text *C.duelist_Text) string { return C.GoStringN(text.data, C.int(text.size)) }

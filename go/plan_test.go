@@ -22,19 +22,33 @@ func TestEveryPartOfAPlanArrives(t *testing.T) {
 	must(t, err)
 	r.Close()
 
-	filter := Job{"Århus", "cooler", "filter", nil, start, start + 10, ByHours, start + 9, start + 12}
-	oil := Job{"Leeds", "gen", "oil", nil, start + 300, start + 338, ByProjectedHours, start + 324, start + 341}
-	annual := Job{"Leeds", "gen", "annual", []string{"oil"}, start, start + 365, ByDays, start + 335, start + 365}
+	coolerRead, genRead := start+300, start+330
+	filter := Job{"Århus", "cooler", "filter", nil, start, start + 10, ByHours, start + 9, start + 12, false, &coolerRead}
+	oil := Job{"Leeds", "gen", "oil", nil, start + 300, start + 338, ByProjectedHours, start + 324, start + 341, false, &genRead}
+	annual := Job{"Leeds", "gen", "annual", []string{"oil"}, start, start + 365, ByDays, start + 335, start + 365, false, nil}
 	want := Plan{
 		Overdue: []Job{filter},
 		Visits: []Visit{
 			{"Århus", start + 330, start + 330, start + 330, true, []Job{filter}, nil, nil},
 			{"Leeds", start + 338, start + 335, start + 341, false, nil, []Job{annual}, []Job{oil}},
 		},
-		Undated: []Undated{{"Århus", "cooler", "fan"}},
+		Undated: []Undated{{"Århus", "cooler", "fan", &coolerRead}},
 	}
 	if !reflect.DeepEqual(got, want) {
 		t.Errorf("got  %+v\nwant %+v", got, want)
+	}
+}
+
+func TestUnknownHoursArrive(t *testing.T) {
+	r := withGenerator(t)
+	lastRead := start + 50
+	must(t, r.RecordReading("gen", start+20, 340*Hour), r.RecordReading("gen", lastRead, 340*Hour))
+	for today, want := range map[Day]*Day{start - 1: nil, start + 100: &lastRead} {
+		plan, err := r.Plan(today, 30)
+		must(t, err)
+		if oil := plan.Visits[0].Jobs[0]; !oil.HoursUnknown || !reflect.DeepEqual(oil.LastRead, want) {
+			t.Errorf("on %v: got %+v", today, oil)
+		}
 	}
 }
 
@@ -54,10 +68,10 @@ func TestEveryPartOfAServiceArrives(t *testing.T) {
 
 	done := start + 5
 	want := []Job{
-		{"Leeds", "gen", "belt", nil, start, start + 10, ByDays, start + 10, start + 10},
-		{"Leeds", "gen", "oil", nil, done, done + 20, ByDays, done + 20, done + 20},
-		{"Leeds", "gen", " Ölfilter\x00", nil, done, done + 30, ByDays, done + 30, done + 30},
-		{"Leeds", "gen", "annual", []string{"oil", " Ölfilter\x00"}, done, done + 70_000, ByDays, done + 69_940, done + 70_400},
+		{"Leeds", "gen", "belt", nil, start, start + 10, ByDays, start + 10, start + 10, false, nil},
+		{"Leeds", "gen", "oil", nil, done, done + 20, ByDays, done + 20, done + 20, false, nil},
+		{"Leeds", "gen", " Ölfilter\x00", nil, done, done + 30, ByDays, done + 30, done + 30, false, nil},
+		{"Leeds", "gen", "annual", []string{"oil", " Ölfilter\x00"}, done, done + 70_000, ByDays, done + 69_940, done + 70_400, false, nil},
 	}
 	today := start + 80_000
 	visit := Visit{"Leeds", today, today, today, true, []Job{want[3], want[0]}, nil, want[1:3]}

@@ -119,10 +119,21 @@ func show(out io.Writer, plan duelist.Plan) {
 		fmt.Fprintf(out, "  open after its window on %v\n", item.OpenAfter)
 	}
 	for _, item := range plan.Undated {
-		fmt.Fprintf(out, "No date yet at %s: %s %s\n", item.Branch, item.Equipment, item.Service)
+		fmt.Fprintf(out, "No date yet at %s: %s %s, %s\n", item.Branch, item.Equipment, item.Service, lastRead(item.LastRead))
 	}
 }
 
 func describe(job duelist.Job) string {
-	return fmt.Sprintf("%s %s, due %v by %v", job.Equipment, job.Service, job.Due, job.Cause)
+	text := fmt.Sprintf("%s %s, due %v by %v", job.Equipment, job.Service, job.Due, job.Cause)
+	if job.HoursUnknown {
+		text += ", hours unknown, " + lastRead(job.LastRead)
+	}
+	return text
+}
+
+func lastRead(day *duelist.Day) string {
+	if day == nil {
+		return "not read yet"
+	}
+	return "last read " + day.String()
 }

@@ -19,7 +19,7 @@ Visit York on 2027-02-26 (or an open day from 2027-02-08 to 2027-02-26)
 Blocked at Leeds: door-1 alarm test, due 2027-02-06 by days
   open before its window on 2027-02-05
   open after its window on 2027-02-08
-No date yet at York: generator-2 belt
+No date yet at York: generator-2 belt, last read 2027-01-04
 `
 	var got strings.Builder
 	if err := report(&got, "2027-01-08"); err != nil || got.String() != want {
@@ -41,7 +41,7 @@ Visit York on 2027-02-26 (or an open day from 2027-02-08 to 2027-02-26)
 Blocked at Leeds: door-1 alarm test, due 2027-02-06 by days
   open before its window on 2027-02-05
   open after its window on 2027-02-08
-No date yet at York: generator-2 belt
+No date yet at York: generator-2 belt, last read 2027-01-04
 `
 	var got strings.Builder
 	if err := report(&got, "2027-01-04"); err != nil || got.String() != want {
@@ -62,11 +62,24 @@ Catch-up visit to York on 2027-02-08
   do     aircon-2 coils, due 2027-02-28 by days
 Blocked at Leeds: door-1 alarm test, due 2027-02-06 by days
   open after its window on 2027-02-08
-No date yet at York: generator-2 belt
+No date yet at York: generator-2 belt, last read 2027-01-04
 `
 	var got strings.Builder
 	if err := report(&got, "2027-02-06"); err != nil || got.String() != want {
 		t.Errorf("got %v and\n%s", err, got.String())
+	}
+}
+
+func TestUnknownHoursAreShown(t *testing.T) {
+	for _, c := range []struct{ date, want string }{
+		{"2026-03-01", "  do     generator-1 oil, due 2026-08-09 by days, hours unknown, last read 2026-02-10\n"},
+		{"2026-02-09", "  do     generator-1 oil, due 2026-08-09 by days, hours unknown, not read yet\n"},
+		{"2026-03-01", "No date yet at York: aircon-2 filter, not read yet\n"},
+	} {
+		var got strings.Builder
+		if err := report(&got, c.date); err != nil || !strings.Contains(got.String(), c.want) {
+			t.Errorf("%+v: got %v and\n%s", c, err, got.String())
+		}
 	}
 }
 
