@@ -27,7 +27,7 @@ The small caller, go/cmd/duereport, prints this:
     No date yet at York: generator-2 belt, last read 2027-01-04
 
 ## Use it
-Add `require duelist v0.0.0` and `replace duelist => PATH/go` to your go.mod, where PATH is this folder. `go doc -all duelist` lists the calls.
+Add `require duelist v0.0.0` and `replace duelist => PATH/go` to your go.mod, where PATH is this folder. `go doc -all duelist` lists the calls. `go mod vendor` copies the built library too, so build it first.
 
 ```go
 package main
@@ -141,7 +141,7 @@ Notice in a plan:
 - That a branch has only one catch-up visit, and that a service which would be blocked is covered whenever a visit can do so.
 - That a branch with no overdue work gets the fewest visits possible, which is compared with trying every choice of open days.
 - That a long history takes about as long to send again as it did to load, and no more memory.
-- The Go package and the caller, including several goroutines at once.
+- The Go package and the caller, including several goroutines at once, and the example above from a vendored copy.
 
 The whole register is also compared with a plain one after each of a long run of calls, on four machines at two branches. Those include late, future and refused records, and removals, with and without a date. After each, every reading, job and replacement so far is entered again. Plans with drawn calendars, holidays and notice are compared with a plain planner that lists every day.
 

@@ -7,7 +7,7 @@ package duelist
 import "C"
 
 import (
-	_ "embed"
+	"embed"
 	"fmt"
 	"runtime"
 	"sync"
@@ -15,10 +15,11 @@ import (
 	"unsafe"
 )
 
-// Go's cache doesn't look at an archive in LDFLAGS. This makes it notice each new build.
+// Go's cache and go mod vendor both overlook a subfolder, unless it's embedded. This makes one notice
+// each new build of the library, and the other copy it. The linker leaves the unused copy out.
 //
-//go:embed lib/libduelist.a
-var _ string
+//go:embed lib
+var _ embed.FS
 
 // Register holds equipment, services and their history in memory. Several goroutines may use one,
 // and their calls take turns.
