@@ -242,6 +242,29 @@ test "a service that has never been done isn't offered until after its records s
   expect register.plan(95, 30).visits[0].jobs[0].due.day == 130
 }
 
+fn names(jobs: [Job]) -> List<Text> { jobs.map(job => "{job.equipment} {job.service}") }
+
+test "a visit's overdue work is in the order of the overdue list" {
+  var register = Register.new()
+  for id in ["z", "a"] { register.add_equipment(id, "Leeds", 0, none) }
+  for (id, days, grace_days) in [("z", 20, 0), ("z", 10, 0), ("z", 5, 20), ("a", 10, 0)] {
+    register.add_service(id, NewService { ..check_every(days), name: "{days}", grace_days })
+  }
+
+  plan = register.plan(30, 30)
+  expect names(plan.overdue) == ["z 10", "a 10", "z 20", "z 5"]
+  expect plan.visits[0].overdue == plan.overdue
+}
+
+test "a major service doesn't go ahead of overdue work whose window closed on the same day" {
+  var register = with_generator()
+  register.add_service("gen", check_every(10))
+  register.add_service("gen", NewService { ..check_every(10), name: "major", includes: ["oil"] })
+  plan = register.plan(30, 30)
+  expect names(plan.overdue) == ["gen check", "gen major"]
+  expect plan.visits[0].overdue == plan.overdue
+}
+
 // Shows each of a plan's entries as its due day, its mark and the day of its latest reading.
 fn Register.watch_list(self, today: Int) -> List<Text> {
   plan = @plan(today, 30)
