@@ -67,6 +67,7 @@ pub fn make_plan(
   }
 
   claim every job in result.overdue { times_in(result.visits, job) == 1 }
+  claim every visit in result.visits { follows_order(visit.overdue, result.overdue) }
 
   claim every item: Undated {
     result.undated.count_of(item) == once_if(has_no_date(item, fleet, today, recent_days))
@@ -130,6 +131,14 @@ pub proof fn notice_moves_nothing_else(
 
 spec fn times_planned(plan: Plan, job: Job) -> Int {
   times_in(plan.visits, job) + plan.blocked.map(entry => entry.job).count_of(job)
+}
+
+// Whether `list` has all of the `work`, and in the same order.
+spec fn follows_order(work: [Job], list: [Job]) -> Bool {
+  every later, job in work {
+    list.find(job) is some(place)
+      and every earlier in 0..later { list.find(work[earlier]) is some(before) and before <= place }
+  }
 }
 
 // Whether the job is blocked, and the entry has the nearest open days that the team could use.

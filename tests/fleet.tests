@@ -199,6 +199,10 @@ fn expect_plan(plan: Plan, fleet: Fleet, today: Int, recent_days: Int) {
   expect_services(plan, fleet, today, recent_days)
   expect_visits(plan.visits, today)
   expect plan.overdue.map(job => job.due.latest).is_sorted()
+  for visit in plan.visits {
+    expect visit.overdue == plan.overdue.filter(job => visit.overdue.has(job))
+  }
+
   expect plan.visits.map(visit => (visit.day, visit.branch)).is_sorted()
 }
 

@@ -75,6 +75,7 @@ fn expect_branch(plan: Plan, branch: Str, jobs: [Job], shut: Shut, today: Int, n
   expect visits.size == trips.size
   for at, visit in visits {
     expect_visit(visit, trips[at].with_notice(notice, today), shut, today)
+    expect visit.overdue == plan.overdue.filter(job => trips[at].work.has(job))
   }
 
   entries = plan.blocked.filter(entry => entry.job.branch == branch)
