@@ -63,6 +63,6 @@ None.
 - If even a visit's last day is too soon, it offers just that day, which is the most notice that it can give. So a catch-up visit may be on the plan's own day, and a covered service can hold a visit to short notice, as a job can.
 - The open days on either side of a blocked service's window take no account of notice.
 - A plan may name an open day past the year 9999, which no closure can reach.
-- Overdue work is listed in the order that its windows closed, which may not be the order of its due days.
+- Overdue work is listed in the order that its windows closed, which may not be the order of its due days. A visit's overdue work is in the same order as on the plan's overdue list, ties included. That doesn't go for the services that it covers.
 - Planning may take time that grows with the square of a branch's size, which is fast enough for any real branch.
 - Names are compared exactly, and can't be blank. An equipment id is unique across all branches.

@@ -126,6 +126,7 @@ The plan:
 - A visit's first day, its last and the one that it proposes are all open at its branch.
 - A covered service is included in one of the visit's jobs, or in its overdue work. Unless it's overdue, its window hasn't closed by the visit's last day, though it may not have opened.
 - Every overdue service is in a visit that offers just its branch's first open day from today on. Those visits, and no others, are marked as catch-ups.
+- A visit's `Overdue` is in the same order as the plan's overdue list.
 - A blocked service isn't overdue, and has no open day left in its window. Its entry gives the nearest open day on either side of the window. The earlier one is left out unless it's today or later, and after the day that the service counts from.
 
 Notice in a plan:
@@ -137,7 +138,7 @@ Notice in a plan:
 ## What's only tested
 - Which error an invalid record, calendar or notice gets, and where the allowed ranges of days, intervals and readings end.
 - That the cause is days when both limits fall on one day.
-- Which visit a job joins, that a service is covered whenever the work of its visit includes it, that a visit offers every day that would suit it, the day that it proposes before any notice, and the order of the lists.
+- Which visit a job joins, that a service is covered whenever the work of its visit includes it, that a visit offers every day that would suit it, the day that it proposes before any notice, and the order of the other lists, including the overdue list itself.
 - That a branch has only one catch-up visit, and that a service which would be blocked is covered whenever a visit can do so.
 - That a branch with no overdue work gets the fewest visits possible, which is compared with trying every choice of open days.
 - That a long history takes about as long to send again as it did to load, and no more memory.

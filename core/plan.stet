@@ -19,9 +19,9 @@ pub data Undated { branch: Text, equipment: Text, service: Text, last_read: Day?
 // earlier one is left out unless it's today or later, and after the day that the job counts from.
 pub data Blocked { job: Job, open_before: Int?, open_after: Int }
 
-// `overdue` has the jobs whose windows have closed, oldest first, and each is also in a visit.
-// `visits` is in order of day and then of branch, and `blocked` is in the order that its windows
-// close.
+// `overdue` has the jobs whose windows have closed, oldest first. Each is also in a visit, whose
+// own overdue work keeps that order. `visits` is in order of day and then of branch, and `blocked`
+// is in the order that its windows close.
 pub data Plan {
   overdue: List<Job>,
   visits: List<Visit>,
@@ -37,7 +37,7 @@ pub fn make_plan(
   recent_days: Period,
 ) -> Plan {
   spec listed = list_jobs(fleet, today, recent_days)
-  spec grouped = visit_branches(listed.0, openings, today)
+  spec grouped = visit_branches(listed.0, list_overdue(listed.0, today), openings, today)
 
   claim every visit in result.visits { keeps_windows(visit, today) }
   claim every visit in result.visits { keeps_calendar(visit, openings.at(visit.branch)) }
@@ -89,9 +89,8 @@ pub fn make_plan(
   }
 
   (jobs, undated) = list_jobs(fleet, today, recent_days)
-  var overdue = jobs.filter(job => job.due.latest < today)
-  overdue.sort_by(job => job.due.latest)
-  (visits, blocked) = visit_branches(jobs, openings, today)
+  overdue = list_overdue(jobs, today)
+  (visits, blocked) = visit_branches(jobs, overdue, openings, today)
 
   // Overdue work is never blocked, so it has to be in a visit.
   prove every job in overdue { blocked.count_of(job) == 0 and jobs.count_of(job) == 1 }
@@ -205,8 +204,26 @@ spec fn has_no_date(
     and item.last_read == last_read(unit, item.service, today)
 }
 
-// Returns the visits, and the jobs that are blocked.
-fn visit_branches(jobs: [Job], openings: Openings, today: Day) -> (List<Visit>, List<Job>) {
+fn list_overdue(jobs: [Job], today: Day) -> List<Job> {
+  var overdue = jobs.filter(job => job.due.latest < today)
+  overdue.sort_by(job => job.due.latest)
+  overdue
+}
+
+// Returns the visits, with their overdue work in the order of `overdue`, and the jobs that are
+// blocked.
+fn visit_branches(
+  jobs: [Job],
+  overdue: [Job],
+  openings: Openings,
+  today: Day,
+) -> (List<Visit>, List<Job>) {
+  proved require has_unique_names(overdue)
+  proved require every job in jobs {
+    if job.due.latest < today { overdue.has(job) }
+  }
+
+  claim every visit in result.0 { follows_order(visit.overdue, overdue) }
   claim every visit in result.0 { keeps_windows(visit, today) }
   claim every visit in result.0 { keeps_calendar(visit, openings.at(visit.branch)) }
   claim every visit in result.0 { catches_up(visit, openings.at(visit.branch), today) }
@@ -230,7 +247,57 @@ fn visit_branches(jobs: [Job], openings: Openings, today: Day) -> (List<Visit>, 
   }
 
   blocked.sort_by(job => job.due.latest)
-  (proposed, blocked)
+  (order_overdue(proposed, overdue), blocked)
+}
+
+// Puts each visit's overdue work in the order that it has in `overdue`.
+fn order_overdue(take visits: List<Visit>, overdue: [Job]) -> List<Visit> {
+  proved require has_unique_names(overdue)
+  proved require every visit in visits {
+    every job in visit.overdue { overdue.has(job) }
+  }
+
+  claim result.size == (old visits).size
+  claim every at, visit in result { is_reordered(visit, (old visits)[at]) }
+  claim every visit in result { follows_order(visit.overdue, overdue) }
+  claim every job: Job { times_in(result, job) == times_in(old visits, job) }
+
+  // Names are borrowed, where whole jobs would have to be copied.
+  var places = Map<(Str, Str), Int>()
+  for at, job in overdue {
+    invariant every seen in overdue[..at] { places.has((seen.equipment, seen.service)) }
+    invariant every each in overdue {
+      if places.get((each.equipment, each.service)) is some(place) { overdue.find(each) == place }
+    }
+
+    _ = places.get_or_insert((job.equipment, job.service), at)
+  }
+
+  var ordered = List<Visit>()
+  for at, visit in take visits {
+    invariant ordered.size == at
+    invariant every before, each in ordered { is_reordered(each, (old visits)[before]) }
+    invariant every each in ordered { follows_order(each.overdue, overdue) }
+    invariant every job: Job { times_in(ordered, job) == times_in((old visits)[..at], job) }
+
+    var next = visit
+    next.overdue.sort_by(job => places[(job.equipment, job.service)])
+    ordered.push(next)
+  }
+
+  ordered
+}
+
+spec fn is_reordered(visit: Visit, was: Visit) -> Bool {
+  visit == Visit { ..was, overdue: visit.overdue } and is_permutation(visit.overdue, was.overdue)
+}
+
+spec fn has_unique_names(jobs: [Job]) -> Bool {
+  every a in jobs {
+    every b in jobs {
+      a == b or a.equipment != b.equipment or a.service != b.service
+    }
+  }
 }
 
 // Whether each visit is one of `grouped`, put back for its branch's notice. A branch that needs

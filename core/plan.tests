@@ -31,7 +31,7 @@ test "work is overdue from the day after its window closes, oldest first" {
   expect outline(plan_for(doors(), 12)) == ["12 Leeds b", "12 York a c"]
   expect outline(plan_for(doors(), 13)) == ["overdue c", "13 Leeds b", "13 York c a"]
   expect outline(plan_for(doors(), 15))
-    == ["overdue c", "overdue a", "overdue b", "15 Leeds b", "15 York a c"]
+    == ["overdue c", "overdue a", "overdue b", "15 Leeds b", "15 York c a"]
 }
 
 test "a service with no date is still listed" {

@@ -23,7 +23,7 @@ type Visit struct {
 	Day              Day   // The day that's proposed.
 	Earliest, Latest Day   // These are open, and any open day between would also do. See IsOpen.
 	CatchUp          bool  // It has the branch's overdue services, and offers just its first open day.
-	Overdue          []Job // The overdue work to order.
+	Overdue          []Job // The overdue work to order, listed as in Plan.Overdue.
 	Jobs             []Job // The other work to order. A catch-up visit may have none.
 	Covered          []Job // Services, overdue or not, that need no work of their own, since that work includes them.
 }

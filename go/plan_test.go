@@ -74,7 +74,7 @@ func TestEveryPartOfAServiceArrives(t *testing.T) {
 		{"Leeds", "gen", "annual", []string{"oil", " Ölfilter\x00"}, done, done + 70_000, ByDays, done + 69_940, done + 70_400, false, nil},
 	}
 	today := start + 80_000
-	visit := Visit{"Leeds", today, today, today, true, []Job{want[3], want[0]}, nil, want[1:3]}
+	visit := Visit{"Leeds", today, today, today, true, []Job{want[0], want[3]}, nil, want[1:3]}
 	if !reflect.DeepEqual(got, Plan{Overdue: want, Visits: []Visit{visit}}) {
 		t.Errorf("got  %+v\nwant %+v", got, want)
 	}
