@@ -66,6 +66,7 @@ pub fn Meter.record(edit self, day: Day, shown: Tenths) -> Tenths fails Problem 
   // a replacement. It goes in the last place where it fits.
   var is_too_fast = false
   while @problem_at(at, day, shown) is some(problem) {
+    // It fits in none of the later places.
     invariant every later in at + 1..=@readings.size { not @fits(later, day, shown) }
 
     // Nearly any reading runs backwards in one of those places, so that's the less useful reason.

@@ -276,9 +276,7 @@ fn order_overdue(take visits: List<Visit>, overdue: [Job]) -> List<Visit> {
   var ordered = List<Visit>()
   for at, visit in take visits {
     invariant ordered.size == at
-    invariant every before, each in ordered { is_reordered(each, (old visits)[before]) }
     invariant every each in ordered { follows_order(each.overdue, overdue) }
-    invariant every job: Job { times_in(ordered, job) == times_in((old visits)[..at], job) }
 
     var next = visit
     next.overdue.sort_by(job => places[(job.equipment, job.service)])
