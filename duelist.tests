@@ -1,24 +1,5 @@
 import ./core/due { Cause }
-
-fn oil() -> NewService {
-  NewService { name: "oil", days: 180, tenths: 2500, early_days: 14, grace_days: 0, includes: [] }
-}
-
-fn with_generator(service: NewService = oil()) -> Register {
-  var register = Register.new()
-  register.add_equipment("gen", "Leeds", 0, 0)
-  register.add_service("gen", service)
-  register
-}
-
-fn check_every(days: Int) -> NewService {
-  NewService { name: "check", days, tenths: none, early_days: 0, grace_days: 0, includes: [] }
-}
-
-fn Register.add_door(edit self, since: Int, check: NewService) {
-  @add_equipment("door", "Leeds", since, none)
-  @add_service("door", check)
-}
+import ./tests/helpers { add_door, every_days, oil, overdue_names, with_generator }
 
 test "a generator goes from readings to a visit, to overdue, to done" {
   var register = with_generator()
@@ -135,7 +116,7 @@ test "a job counts from the earliest of the readings that have its day and value
 
 test "a meter's first reading can be sent again, but its figure on removal isn't a reading" {
   var register = Register.new()
-  register.add_equipment("gen", "Leeds", 0, 50)
+  register.add_equipment("gen", "A", 0, 50)
   register.replace_meter("gen", 0, 60, 30)
   register.replace_meter("gen", 0, 40, 0)
   register.record_reading("gen", 0, each(50, 30))
@@ -163,11 +144,11 @@ test "a replacement that's entered again is refused, and adds no hours" {
 test "a replacement isn't a repeat on another machine, or on one that's entered afresh" {
   var register = with_generator()
   register.replace_meter("gen", 30, 200, 0)
-  register.add_equipment("spare", "Leeds", 0, 0)
+  register.add_equipment("spare", "A", 0, 0)
   expect register.replace_meter("spare", 30, 200, 0) succeeds
 
   register.remove_equipment("gen")
-  register.add_equipment("gen", "Leeds", 0, 0)
+  register.add_equipment("gen", "A", 0, 0)
   expect register.replace_meter("gen", 30, 200, 0) succeeds
 }
 
@@ -185,14 +166,14 @@ test "a visit offers just the window that the caller gave, after the day that it
   (early_days, opens) = each((0, 180), (1, 179), (60, 120), (179, 1), (180, 1))
   grace_days = each(0, 7, 3_652_424)
   var register = Register.new()
-  register.add_equipment("gen", "Leeds", 0, 0)
+  register.add_equipment("gen", "A", 0, 0)
   register.add_service("gen", NewService { ..oil(), early_days, grace_days })
   offered = register.plan(0, 30).visits.map(visit => (visit.earliest, visit.latest))
   expect offered == [(opens, 180 + grace_days)]
 }
 
 // Shows each visit as its day, and its jobs with their windows.
-fn Register.outline(self, today: Int) -> List<Text> {
+fn Register.job_windows(self, today: Int) -> List<Text> {
   @plan(today, 30).visits.map(visit => {
     jobs = visit.jobs.map(job => "{job.service} {job.due.earliest}-{job.due.latest}")
     "{visit.day}: {jobs.join(", ")}"
@@ -202,26 +183,26 @@ fn Register.outline(self, today: Int) -> List<Text> {
 test "a job that's finished today isn't offered again before tomorrow" {
   var register = with_generator(NewService { ..oil(), days: none })
   register.complete("gen", "oil", 10, 2400)
-  register.add_door(0, check_every(10))
-  expect register.outline(10) == ["10: check 10-10", "21: oil 11-21"]
+  add_door(edit register, "door", every_days(10))
+  expect register.job_windows(10) == ["10: check 10-10", "21: oil 11-21"]
 
   register.remove_equipment("door")
-  register.add_door(0, check_every(11))
-  expect register.outline(10) == ["11: oil 11-21, check 11-11"]
+  add_door(edit register, "door", every_days(11))
+  expect register.job_windows(10) == ["11: oil 11-21, check 11-11"]
 }
 
 test "a service that a major job reset today isn't offered again before tomorrow" {
   var register = with_generator()
-  register.add_service("gen", NewService { ..check_every(365), includes: ["oil"] })
+  register.add_service("gen", NewService { ..every_days(365), includes: ["oil"] })
   register.complete("gen", "check", 10, 2400)
-  expect register.outline(10) == ["21: oil 11-21", "375: check 375-375"]
+  expect register.job_windows(10) == ["21: oil 11-21", "375: check 375-375"]
 }
 
 test "a major job that's due today still covers a minor one that was done today" {
   var register = with_generator()
-  register.add_service("gen", NewService { ..check_every(10), includes: ["oil"] })
+  register.add_service("gen", NewService { ..every_days(10), includes: ["oil"] })
   register.complete("gen", "oil", 10, 2400)
-  expect register.outline(10) == ["10: check 10-10"]
+  expect register.job_windows(10) == ["10: check 10-10"]
   expect register.plan(10, 30).visits[0].covered.map(job => job.service) == ["oil"]
 }
 
@@ -230,38 +211,36 @@ test "a service whose hours run out on the day that it was done is offered that 
     with_generator(NewService { ..oil(), days: none, tenths: 50, early_days: 3, grace_days: 2 })
   register.complete("gen", "oil", 10, 1000)
   register.record_reading("gen", 10, 1060)
-  expect register.outline(10) == ["10: oil 10-12"]
+  expect register.job_windows(10) == ["10: oil 10-12"]
   due = register.plan(10, 30).visits[0].jobs[0].due
   expect (due.day, due.cause) == (10, :hours)
 }
 
 test "a service that has never been done isn't offered until after its records start" {
   var register = Register.new()
-  register.add_door(100, NewService { ..check_every(30), early_days: 40 })
-  expect register.outline(95) == ["130: check 101-130"]
+  add_door(edit register, "door", every_days(30, early_days: 40), since: 100)
+  expect register.job_windows(95) == ["130: check 101-130"]
   expect register.plan(95, 30).visits[0].jobs[0].due.day == 130
 }
 
-fn names(jobs: [Job]) -> List<Text> { jobs.map(job => "{job.equipment} {job.service}") }
-
 test "a visit's overdue work is in the order of the overdue list" {
   var register = Register.new()
-  for id in ["z", "a"] { register.add_equipment(id, "Leeds", 0, none) }
+  for id in ["z", "a"] { register.add_equipment(id, "A", 0, none) }
   for (id, days, grace_days) in [("z", 20, 0), ("z", 10, 0), ("z", 5, 20), ("a", 10, 0)] {
-    register.add_service(id, NewService { ..check_every(days), name: "{days}", grace_days })
+    register.add_service(id, NewService { ..every_days(days), name: "{days}", grace_days })
   }
 
   plan = register.plan(30, 30)
-  expect names(plan.overdue) == ["z 10", "a 10", "z 20", "z 5"]
+  expect overdue_names(register, 30) == ["z 10", "a 10", "z 20", "z 5"]
   expect plan.visits[0].overdue == plan.overdue
 }
 
 test "a major service doesn't go ahead of overdue work whose window closed on the same day" {
   var register = with_generator()
-  register.add_service("gen", check_every(10))
-  register.add_service("gen", NewService { ..check_every(10), name: "major", includes: ["oil"] })
+  register.add_service("gen", every_days(10))
+  register.add_service("gen", NewService { ..every_days(10), name: "major", includes: ["oil"] })
   plan = register.plan(30, 30)
-  expect names(plan.overdue) == ["gen check", "gen major"]
+  expect overdue_names(register, 30) == ["gen check", "gen major"]
   expect plan.visits[0].overdue == plan.overdue
 }
 
@@ -279,7 +258,7 @@ fn read_on(day: Int?) -> Text { day.map(known => ", read on {known}") else "" }
 
 test "a limit in days doesn't hide an hours limit that has no day" {
   var register = with_generator(NewService { ..oil(), days: 365, early_days: 0 })
-  register.add_service("gen", check_every(400))
+  register.add_service("gen", every_days(400))
   register.record_reading("gen", 20, 2400)
   register.record_reading("gen", 50, 2400)
   marked: List<Text> = ["oil 365 by days, hours unknown, read on 50", "check 400 by days"]
@@ -313,7 +292,7 @@ test "a job has its mark and its day of reading when it's overdue, covered or bl
   register.set_holidays([NewClosure { first: 180, last: 180 }])
   blocked = register.plan(170, 30).blocked[0].job
   late = register.plan(181, 30)
-  register.add_service("gen", NewService { ..check_every(100), includes: ["oil"] })
+  register.add_service("gen", NewService { ..every_days(100), includes: ["oil"] })
   covered = register.plan(90, 30).visits[0].covered[0]
   for job in [blocked, late.overdue[0], late.visits[0].overdue[0], covered] {
     expect job.is_hours_unknown and job.last_read == 5
@@ -336,7 +315,7 @@ test "a record that's dated after today is refused until its day comes" {
 test "a job with a mistyped year doesn't reset its service when that day comes" {
   var register = Register.new()
   register.set_today(170)
-  register.add_door(0, check_every(180))
+  add_door(edit register, "door", every_days(180))
   expect register.complete("door", "check", 535, none) fails :future_record
   expect register.plan(540, 30).overdue.map(job => job.due.day) == [180]
 }
@@ -366,7 +345,7 @@ test "only an unknown machine or a number out of range is reported before a futu
   expect register.complete("gen", "oil", 18, -1) fails :out_of_range
 
   // Equipment may start on a future day. This has no meter either.
-  register.add_door(100, check_every(30))
+  add_door(edit register, "door", every_days(30), since: 100)
   expect register.record_reading("door", 18, 0) fails :future_record
   expect register.replace_meter("door", 18, 0, 0) fails :future_record
   expect register.complete("door", "check", 18, none) fails :future_record
@@ -437,7 +416,7 @@ test "the ends of each range are accepted" {
   var register = Register.new()
   register.set_today(-719_528)
   register.set_today(2_932_896)
-  register.add_equipment("gen", "Leeds", -719_528, 1_000_000_000)
+  register.add_equipment("gen", "A", -719_528, 1_000_000_000)
   longest = NewService { ..oil(), days: 3_652_424, tenths: 1_000_000_000, early_days: 3_652_424 }
   register.add_service("gen", longest)
   register.add_service("gen", NewService { ..oil(), name: "belt", days: 1, tenths: 1 })

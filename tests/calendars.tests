@@ -1,34 +1,13 @@
 // Sets calendars and plans around them, through the register's own calls. Day 0 is a Thursday, so
 // days 2 and 3 are a weekend.
 
-import ../core/visits { Job }
-import ../duelist { NewClosure, NewService, Register }
+import ../duelist { Register }
+import ./helpers {
+  add_door, add_oil_and_major, closed, every_days, outline, overdue_names, shut_at_weekends,
+  weekend,
+}
 
-pub const weekend: List<Int> = [6, 0]
 const all_week: List<Int> = [0, 1, 2, 3, 4, 5, 6]
-
-pub fn closed(first: Int, last: Int) -> NewClosure { NewClosure { first, last } }
-
-pub fn shut_at_weekends() -> Register {
-  var register = Register.new()
-  register.set_calendar("A", weekend, [])
-  register
-}
-
-pub fn every_days(days: Int, early_days: Int = 0, grace_days: Int = 0) -> NewService {
-  NewService { name: "check", days, tenths: none, early_days, grace_days, includes: [] }
-}
-
-pub fn add_door(
-  edit register: Register,
-  id: Str,
-  check: NewService,
-  branch: Str = "A",
-  since: Int = 0,
-) {
-  register.add_equipment(id, branch, since, none)
-  register.add_service(id, check)
-}
 
 fn shut_days(register: Register, branch: Str) -> List<Int> {
   List.filled_by(17, at => at - 5).filter(day => not register.is_open(branch, day))
@@ -92,29 +71,6 @@ test "six weekdays may be shut, and a closure may take the whole calendar" {
   expect not register.is_open("B", each(-719_528, 0, 2_932_896))
 }
 
-fn name_of(job: Job) -> Text { "{job.equipment} {job.service}" }
-
-// Shows each visit with the days that it proposes and offers, and then the blocked work.
-pub fn outline(register: Register, today: Int = 1) -> List<Text> {
-  plan = register.plan(today, 30)
-  visits = plan.visits.map(visit => {
-    work = visit.overdue.map(job => "overdue {name_of(job)}")
-      + visit.jobs.map(job => name_of(job))
-      + visit.covered.map(job => "({name_of(job)})")
-    kind = if visit.is_catch_up { ", catch-up" } else { "" }
-    "{visit.branch} {visit.day} in {visit.earliest}-{visit.latest}{kind}: {work.join(", ")}"
-  })
-
-  visits + plan.blocked.map(entry => {
-    before = entry.open_before.map(day => "{day} or ") else ""
-    "blocked {name_of(entry.job)}: {before}{entry.open_after}"
-  })
-}
-
-fn overdue(register: Register, today: Int) -> List<Text> {
-  register.plan(today, 30).overdue.map(job => name_of(job))
-}
-
 test "a visit offers and proposes only open days, and no window changes" {
   var register = shut_at_weekends()
   add_door(edit register, "a", every_days(16, 6, 8))
@@ -148,7 +104,7 @@ test "a service with no open day in its window is blocked, but may still be done
   add_door(edit register, "door", every_days(16, grace_days: 1))
   expect outline(register, each(1, 15)) == ["blocked door check: 15 or 18"]
   expect outline(register, each(16, 17)) == ["blocked door check: 18"]
-  expect overdue(register, 18) == ["door check"]
+  expect overdue_names(register, 18) == ["door check"]
   expect outline(register, 18) == ["A 18 in 18-18, catch-up: overdue door check"]
   expect register.complete("door", "check", 16, none) succeeds
 }
@@ -170,16 +126,9 @@ test "blocked work is in the order that its windows close, and isn't sent back t
     == ["blocked c check: 8 or 11", "blocked b check: 18", "blocked a check: 15 or 18"]
 }
 
-// The generator's major service includes its oil.
-pub fn add_generator(edit register: Register, oil: NewService, major: NewService) {
-  register.add_equipment("gen", "A", 0, none)
-  register.add_service("gen", NewService { ..oil, name: "oil" })
-  register.add_service("gen", NewService { ..major, name: "major", includes: ["oil"] })
-}
-
 test "a blocked service covers nothing" {
   var register = shut_at_weekends()
-  add_generator(edit register, every_days(20, early_days: 7), every_days(16))
+  add_oil_and_major(edit register, every_days(20, early_days: 7), every_days(16))
   expect outline(register) == ["A 20 in 13-20: gen oil", "blocked gen major: 15 or 18"]
 }
 
@@ -192,30 +141,30 @@ test "a service that would be blocked is covered by a visit that can come before
   )
 
   var register = shut_at_weekends()
-  add_generator(edit register, every_days(16), every_days(20, early_days))
+  add_oil_and_major(edit register, every_days(16), every_days(20, early_days))
   expect outline(register) == expected
 }
 
 test "a visit that ends before a blocked service's window covers it, and keeps its days" {
   var register = shut_at_weekends()
-  add_generator(edit register, every_days(16), every_days(7, 2, 1))
+  add_oil_and_major(edit register, every_days(16), every_days(7, 2, 1))
   expect outline(register) == ["A 7 in 5-8: gen major, (gen oil)"]
 }
 
 test "visits are grouped before they cover blocked work" {
   var register = shut_at_weekends()
-  add_generator(edit register, every_days(16), every_days(20, early_days: 7))
+  add_oil_and_major(edit register, every_days(16), every_days(20, early_days: 7))
   add_door(edit register, "door", every_days(19))
   expect outline(register) == ["A 19 in 19-19: gen major, door check", "blocked gen oil: 15 or 18"]
 }
 
 test "overdue work gets a visit on the first open day, with the jobs whose windows have that day" {
   var register = shut_at_weekends()
-  add_generator(edit register, every_days(180, 14, 7), every_days(365))
+  add_oil_and_major(edit register, every_days(180, 14, 7), every_days(365))
   register.complete("gen", "oil", 190, none)
   add_door(edit register, "first", every_days(90, 10), since: 280)
   add_door(edit register, "second", every_days(90, 10), since: 289)
-  expect overdue(register, 366) == ["gen major"]
+  expect overdue_names(register, 366) == ["gen major"]
   expect outline(register, 366) == [
     "A 368 in 368-368, catch-up: overdue gen major, first check, (gen oil)",
     "A 379 in 369-379: second check",
@@ -224,23 +173,23 @@ test "overdue work gets a visit on the first open day, with the jobs whose windo
 
 test "an overdue service is covered by a job or by other overdue work, with no calendar" {
   var register = Register.new()
-  add_generator(edit register, every_days(10), every_days(30, 20))
-  expect overdue(register, 12) == ["gen oil"]
+  add_oil_and_major(edit register, every_days(10), every_days(30, 20))
+  expect overdue_names(register, 12) == ["gen oil"]
   expect outline(register, 12) == ["A 12 in 12-12, catch-up: gen major, (gen oil)"]
-  expect overdue(register, 31) == ["gen oil", "gen major"]
+  expect overdue_names(register, 31) == ["gen oil", "gen major"]
   expect outline(register, 31) == ["A 31 in 31-31, catch-up: overdue gen major, (gen oil)"]
 }
 
 test "an overdue service doesn't wait for a major one that's blocked or can't be done yet" {
   var register = shut_at_weekends()
   (days, later) = each((16, "blocked gen major: 15 or 18"), (13, "A 13 in 13-13: gen major"))
-  add_generator(edit register, every_days(10), every_days(days))
+  add_oil_and_major(edit register, every_days(10), every_days(days))
   expect outline(register, 12) == ["A 12 in 12-12, catch-up: overdue gen oil", later]
 }
 
 test "overdue work covers a blocked service only if its window is still to close" {
   var register = shut_at_weekends()
-  add_generator(edit register, every_days(16, grace_days: 1), every_days(10))
+  add_oil_and_major(edit register, every_days(16, grace_days: 1), every_days(10))
   expect outline(register, 15) == ["A 15 in 15-15, catch-up: overdue gen major, (gen oil)"]
   expect outline(register, 16)
     == ["A 18 in 18-18, catch-up: overdue gen major", "blocked gen oil: 18"]
@@ -252,7 +201,7 @@ test "overdue and blocked work wait out a closure that lasts for centuries" {
   register.set_calendar("A", weekend, [closed(5, last)])
   add_door(edit register, "first", every_days(4))
   add_door(edit register, "second", every_days(20))
-  expect overdue(register, 6) == ["first check"]
+  expect overdue_names(register, 6) == ["first check"]
   expect outline(register, 6) == [
     "A {reopens} in {reopens}-{reopens}, catch-up: overdue first check",
     "blocked second check: {reopens}",

@@ -2,12 +2,12 @@
 // 18 are Mondays.
 
 import ../duelist { Register }
-import ./calendars {
-  add_door, add_generator, closed, every_days, outline, shut_at_weekends, weekend,
+import ./helpers {
+  add_door, add_oil_and_major, closed, every_days, outline, shut_at_weekends, weekend,
 }
 
 // Branch A is shut at weekends. Its door's check is due on day 16, in a window from 10 to 24.
-fn with_notice(days: Int) -> Register {
+fn door_with_notice(days: Int) -> Register {
   var register = shut_at_weekends()
   add_door(edit register, "door", every_days(16, 6, 8))
   register.set_notice("A", days)
@@ -17,7 +17,7 @@ fn with_notice(days: Int) -> Register {
 test "a visit is put back to the first open day that gives notice, and no window changes" {
   (days, expected) =
     each((0, "15 in 11-22"), (3, "15 in 14-22"), (5, "18 in 18-22"), (11, "22 in 22-22"))
-  register = with_notice(days)
+  register = door_with_notice(days)
   expect outline(register, 11) == ["A {expected}: door check"]
   due = register.plan(11, 30).visits[0].jobs[0].due
   expect (due.earliest, due.day, due.latest) == (10, 16, 24)
@@ -25,12 +25,12 @@ test "a visit is put back to the first open day that gives notice, and no window
 }
 
 test "a visit that already gives the notice stays as it is" {
-  expect outline(with_notice(10), 1) == ["A 15 in 11-22: door check"]
-  expect outline(with_notice(11), 1) == ["A 15 in 12-22: door check"]
+  expect outline(door_with_notice(10), 1) == ["A 15 in 11-22: door check"]
+  expect outline(door_with_notice(11), 1) == ["A 15 in 12-22: door check"]
 }
 
 test "shut days count as notice, but aren't offered" {
-  var register = with_notice(3)
+  var register = door_with_notice(3)
   expect outline(register, 15) == ["A 18 in 18-22: door check"]
   register.set_holidays([closed(18, 18)])
   register.set_calendar("A", weekend, [closed(19, 19)])
@@ -38,7 +38,7 @@ test "shut days count as notice, but aren't offered" {
 }
 
 test "notice moves no other branch's visit, and the list follows the new days" {
-  var register = with_notice(0)
+  var register = door_with_notice(0)
   add_door(edit register, "other", every_days(16, 6, 8), "B")
   at_b = "B 16 in 11-24: other check"
   expect outline(register, 11) == ["A 15 in 11-22: door check", at_b]
@@ -50,13 +50,13 @@ test "notice moves no other branch's visit, and the list follows the new days" {
 
 test "a visit that's put back has the same work" {
   (days, expected) = each((0, "15 in 11-20"), (7, "18 in 18-20"))
-  var register = with_notice(days)
-  add_generator(edit register, every_days(16, grace_days: 5), every_days(20, 9))
+  var register = door_with_notice(days)
+  add_oil_and_major(edit register, every_days(16, grace_days: 5), every_days(20, 9))
   expect outline(register, 11) == ["A {expected}: gen major, door check, (gen oil)"]
 }
 
 test "notice outlasts a refusal, the branch's machines and its calendar, until it's set again" {
-  var register = with_notice(3)
+  var register = door_with_notice(3)
   expect register.set_notice("C", 365) succeeds
   expect register.set_notice(
     "A",
@@ -72,15 +72,15 @@ test "notice outlasts a refusal, the branch's machines and its calendar, until i
 }
 
 test "a visit that can't wait for the notice offers just its last day" {
-  expect outline(with_notice(each(12, 13, 14, 365)), 11) == ["A 22 in 22-22: door check"]
-  expect outline(with_notice(1), 22) == ["A 22 in 22-22: door check"]
+  expect outline(door_with_notice(each(12, 13, 14, 365)), 11) == ["A 22 in 22-22: door check"]
+  expect outline(door_with_notice(1), 22) == ["A 22 in 22-22: door check"]
 }
 
 test "a visit isn't put back past the window of a service that it covers" {
   // With no grace, the oil would be blocked.
   (grace_days, last) = each((0, 15), (2, 18))
-  var register = with_notice(8)
-  add_generator(edit register, every_days(16, 0, grace_days), every_days(20, 9))
+  var register = door_with_notice(8)
+  add_oil_and_major(edit register, every_days(16, 0, grace_days), every_days(20, 9))
   expect outline(register, 11) == ["A {last} in {last}-{last}: gen major, door check, (gen oil)"]
 }
 
