@@ -1,4 +1,4 @@
-// A slow, plain register for fleet.tests to compare with. It shares no logic with the real one: it
+// A slow, plain register for fleet_vs_plain_fleet.tests. It shares no logic with the real one: it
 // keeps what was entered, meter by meter, and works out the rest whenever it's asked.
 
 import ../core/due { Cause }

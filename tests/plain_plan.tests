@@ -1,5 +1,6 @@
-// A slow, plain planner for shut_days.tests to compare with, written from the rules in NOTES.md. It
-// shares no logic with the real one: it lists the days that each service could use, one by one.
+// A slow, plain planner for plan_vs_plain_plan.tests, written from the rules in README.md and
+// NOTES.md. It shares no logic with the real one: it lists the days that each service could use,
+// one by one.
 
 import ../core/visits { Job }
 import ../duelist { NewClosure }
@@ -32,7 +33,7 @@ pub fn Trip.proposed(self) -> Int {
 }
 
 // Drops the offered days that are too soon, but never the last one.
-pub fn Trip.with_notice(self, notice: Int, today: Int) -> Trip {
+pub fn Trip.without_days_too_soon(self, notice: Int, today: Int) -> Trip {
   var offered = copy @offered
   while offered.size > 1 and offered[0] - today < notice { _ = offered.remove(0) }
   Trip { ..self, offered }

@@ -74,7 +74,7 @@ fn expect_branch(plan: Plan, branch: Str, jobs: [Job], shut: Shut, today: Int, n
   visits = plan.visits.filter(visit => visit.branch == branch)
   expect visits.size == trips.size
   for at, visit in visits {
-    expect_visit(visit, trips[at].with_notice(notice, today), shut, today)
+    expect_visit(visit, trips[at].without_days_too_soon(notice, today), shut, today)
     expect visit.overdue == plan.overdue.filter(job => trips[at].work.has(job))
   }
 
