@@ -70,40 +70,9 @@ fn make_call(edit register: Register, id: Str, call: Call) fails Problem {
   }
 }
 
-// Enters each of the fleet's replacements again, whatever has been recorded since.
-fn expect_repeats_refused(edit register: Register, fleet: Fleet, date: Int?, edit met: Set<Text>) {
-  for id, machine in fleet {
-    for (day, last, first) in machine.replacements() {
-      problem: Problem = if day > (date else day) { :future_record } else { :repeated_replacement }
-      expect refusal(edit register, id, :replace_meter(day, last, first)) == problem
-      met.add(problem.name)
-    }
-  }
-}
-
-// A reading or a job that was accepted, and the call that would enter it again.
-data Record { id: Text, day: Int, call: Call }
-
-// Keeps the reading or the job that an accepted call gave. A meter's first reading is one too.
-fn remember(edit records: List<Record>, id: Str, call: Call) {
-  match call {
-    :record_reading(day, _) | :complete(_, day, _) => records.push(Record { id, day, call })
-    :add_equipment(_, day, some(first)) | :replace_meter(day, _, first) =>
-      records.push(Record { id, day, call: :record_reading(day, first) })
-    :remove_equipment => records.retain(record => record.id != id)
-    else => {}
-  }
-}
-
-// Enters each reading and job again, which has to leave the register just as it was.
-fn send_again(edit register: Register, records: [Record], date: Int?) {
-  before = copy register
-  for record in records {
-    problem: Problem? = if record.day > (date else record.day) { :future_record } else { none }
-    expect refusal(edit register, record.id, record.call) == problem
-  }
-
-  expect register == before
+fn refusal(edit register: Register, id: Str, call: Call) -> Problem? {
+  make_call(edit register, id, call) catch problem { return problem }
+  none
 }
 
 fn expect_running_times(register: Register, fleet: Fleet) {
@@ -218,56 +187,103 @@ fn awkward_case(machine: Machine, call: Call) -> Str? {
   }
 }
 
-// Makes the same calls on both registers. Returns the refusals and awkward cases that came up.
-// With `gives_dates`, each call after the first 30 follows a new date.
-fn compare_run(seed: Int, gives_dates: Bool) -> Set<Text> {
-  var rng = random.new(seed), register = Register.new(), fleet = Fleet(), met = Set<Text>()
-  var date: Int? = none, records = List<Record>()
-  for step in 0..150 {
-    now = step / 3 - 10
-    if gives_dates and step >= 30 {
-      given = now + pick(edit rng, [0, 0, 0, -1, 2, 3])
-      register.set_today(given)
-      date = given
-    }
+// A reading, a job or a replacement that was accepted, and the call that would enter it again.
+data Record { id: Text, day: Int, call: Call }
 
-    id = pick(edit rng, ids)
-    call = draw_call(edit rng, fleet.get(id), now)
-    {
-      next = after_call(fleet, date, id, call)
-      expect make_call(edit register, id, call) succeeds
-      if fleet.get(id) is some(machine) and awkward_case(machine, call) is some(case) {
-        met.add(case)
-      }
+// The two registers, which have had the same calls. `date` is the last that they were given, and
+// `met` names the refusals and awkward cases that have come up.
+type Pair {
+  register: Register,
+  fleet: Fleet = Fleet(),
+  date: Int? = none,
+  records: List<Record> = [],
+  met: Set<Text> = Set(),
+}
 
-      fleet = next
-      remember(edit records, id, call)
-    } catch problem {
-      expect refusal(edit register, id, call) == problem
-      met.add(problem.name)
-    }
+fn Pair.set_today(edit self, today: Int) {
+  @register.set_today(today)
+  @date = today
+}
 
-    expect_repeats_refused(edit register, fleet, date, edit met)
-    send_again(edit register, records, date)
-    expect_running_times(register, fleet)
-    today = now + pick(edit rng, [0, 0, -1, -10, 20])
-    recent_days = pick(edit rng, [1, 5, 30])
-    plan = register.plan(today, recent_days)
-    expect_plan(plan, fleet, today, recent_days)
-    for visit in plan.visits {
-      if not visit.covered.is_empty() { met.add("covered") }
-      if visit.jobs.any(job => job.equipment != visit.jobs[0].equipment) { met.add("shared visit") }
-      if visit.jobs.any(job => job.is_hours_unknown) { met.add("hours unknown") }
-      for job in visit.jobs { met.add(job.due.cause.name) }
+// Both have to accept the call, or refuse it for the same reason.
+fn Pair.compare_call(edit self, id: Str, call: Call) {
+  next = after_call(@fleet, @date, id, call) catch problem {
+    expect refusal(edit @register, id, call) == problem
+    @met.add(problem.name)
+    return
+  }
+
+  expect make_call(edit @register, id, call) succeeds
+  if @fleet.get(id) is some(machine) and awkward_case(machine, call) is some(case) {
+    @met.add(case)
+  }
+
+  @fleet = next
+  @remember(id, call)
+}
+
+// Keeps the records that an accepted call gave. A meter's first reading is one too.
+fn Pair.remember(edit self, id: Str, call: Call) {
+  if call is :record_reading(day, _) | :complete(_, day, _) | :replace_meter(day, _, _) {
+    @records.push(Record { id, day, call })
+  }
+
+  if call is :add_equipment(_, day, some(first)) | :replace_meter(day, _, first) {
+    @records.push(Record { id, day, call: :record_reading(day, first) })
+  }
+
+  if call is :remove_equipment { @records.retain(record => record.id != id) }
+}
+
+// Enters every record again, which has to leave the register just as it was.
+fn Pair.send_again(edit self) {
+  before = copy @register
+  for record in @records {
+    expected = record.refusal_when_repeated(@date)
+    expect refusal(edit @register, record.id, record.call) == expected
+    if expected is some(problem) and record.call is :replace_meter(_, _, _) {
+      @met.add(problem.name)
     }
   }
 
-  met
+  expect @register == before
 }
 
-fn refusal(edit register: Register, id: Str, call: Call) -> Problem? {
-  make_call(edit register, id, call) catch problem { return problem }
-  none
+fn Record.refusal_when_repeated(self, date: Int?) -> Problem? {
+  if @day > (date else @day) { return :future_record }
+  if @call is :replace_meter(_, _, _) { :repeated_replacement } else { none }
+}
+
+fn Pair.compare_plan(edit self, today: Int, recent_days: Int) {
+  plan = @register.plan(today, recent_days)
+  expect_plan(plan, @fleet, today, recent_days)
+  for visit in plan.visits {
+    if not visit.covered.is_empty() { @met.add("covered") }
+    if visit.jobs.any(job => job.equipment != visit.jobs[0].equipment) { @met.add("shared visit") }
+    if visit.jobs.any(job => job.is_hours_unknown) { @met.add("hours unknown") }
+    for job in visit.jobs { @met.add(job.due.cause.name) }
+  }
+}
+
+// Makes the same drawn calls on both registers. Returns the refusals and awkward cases that came
+// up. With `gives_dates`, each call after the first 30 follows a new date.
+fn compare_run(seed: Int, gives_dates: Bool) -> Set<Text> {
+  var rng = random.new(seed), pair = Pair { register: Register.new() }
+  for step in 0..150 {
+    now = step / 3 - 10
+    if gives_dates and step >= 30 { pair.set_today(now + pick(edit rng, [0, 0, 0, -1, 2, 3])) }
+
+    id = pick(edit rng, ids)
+    call = draw_call(edit rng, pair.fleet.get(id), now)
+    pair.compare_call(id, call)
+    pair.send_again()
+    expect_running_times(pair.register, pair.fleet)
+
+    today = now + pick(edit rng, [0, 0, -1, -10, 20])
+    pair.compare_plan(today, pick(edit rng, [1, 5, 30]))
+  }
+
+  pair.met
 }
 
 test "a fleet agrees with the plain register" (seed: Int) { _ = compare_run(seed, false) }

@@ -137,7 +137,7 @@ fn Machine.running_time(self, at: Int, shown: Int) -> Int {
 }
 
 // The day and the two readings of each replacement so far.
-pub fn Machine.replacements(self) -> List<(Int, Int, Int)> {
+fn Machine.replacements(self) -> List<(Int, Int, Int)> {
   var found = List<(Int, Int, Int)>()
   for at, dial in @dials {
     if dial.removed is some(last) {
