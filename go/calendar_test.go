@@ -9,7 +9,10 @@ import (
 	"time"
 )
 
-var weekend = []time.Weekday{time.Saturday, time.Sunday}
+var (
+	weekend = []time.Weekday{time.Saturday, time.Sunday}
+	allWeek = []time.Weekday{0, 1, 2, 3, 4, 5, 6}
+)
 
 // shutDays returns those of days 0 to 13 on which a branch is shut. Day 0 is a Thursday.
 func shutDays(t *testing.T, r *Register, branch string) []Day {
@@ -59,7 +62,7 @@ func TestWeekdaysAreThoseOfTheTimePackage(t *testing.T) {
 func TestARefusedCalendarHasItsErrorAndChangesNothing(t *testing.T) {
 	r := emptyRegister(t)
 	must(t, r.SetCalendar("York", Calendar{ShutWeekdays: weekend}))
-	allWeek, backwards := []time.Weekday{0, 1, 2, 3, 4, 5, 6}, []Closure{{4, 5}, {12, 11}}
+	backwards := []Closure{{4, 5}, {12, 11}}
 	_, blank := r.IsOpen("", 0)
 	_, far := r.IsOpen("York", Date(10_000, 1, 1))
 	_, invalid := r.IsOpen("\xff", 0)

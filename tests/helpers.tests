@@ -1,6 +1,7 @@
 // Sets up registers and shows their plans, for the tests that go through the register's own calls.
 // Day 0 is a Thursday, so days 2 and 3 are a weekend.
 
+import ../core/due { Cause }
 import ../core/visits { Job }
 import ../duelist { NewClosure, NewService, Register }
 
@@ -52,6 +53,10 @@ pub fn name_of(job: Job) -> Text { "{job.equipment} {job.service}" }
 
 pub fn overdue_names(register: Register, today: Int) -> List<Text> {
   register.plan(today, 30).overdue.map(name_of)
+}
+
+pub fn overdue_days(register: Register, today: Int) -> List<(Int, Cause)> {
+  register.plan(today, 30).overdue.map(job => (job.due.day, job.due.cause))
 }
 
 // Shows each visit with the days that it proposes and offers, and then the blocked work.

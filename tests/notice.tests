@@ -108,3 +108,16 @@ test "notice may run past the year 9999" {
   add_door(edit register, "door", every_days(1, grace_days: 400), since: last)
   expect outline(register, last) == ["A {last + 365} in {last + 365}-{last + 401}: door check"]
 }
+
+test "each week's plan puts a visit back again, as far as its last day" {
+  (today, expected) = each((4, "15 in 11-22"), (11, "18 in 18-22"), (18, "22 in 22-22"))
+  expect outline(door_with_notice(7), today) == ["A {expected}: door check"]
+}
+
+test "a calendar and notice for a misspelt branch are accepted, and do nothing" {
+  var register = Register.new()
+  add_door(edit register, "door", every_days(16, 6, 8))
+  register.set_calendar("A ", weekend, [])
+  register.set_notice("a", 7)
+  expect outline(register, 16) == ["A 16 in 16-24: door check"]
+}

@@ -2,14 +2,10 @@
 
 import ../core/due { Cause }
 import ../duelist { NewService, Register }
-import ./helpers { oil, with_generator }
+import ./helpers { oil, overdue_days, with_generator }
 
 fn with_oil_every_50_hours() -> Register {
   with_generator(NewService { ..oil(), days: none, tenths: 500, early_days: 0 })
-}
-
-fn Register.overdue_days(self, today: Int) -> List<(Int, Cause)> {
-  @plan(today, 30).overdue.map(job => (job.due.day, job.due.cause))
 }
 
 test "a replacement day's records count exactly in their true order, unless two show one value" {
@@ -38,7 +34,7 @@ test "a job and a reading that are sent again after a replacement add no hours" 
 
   register.record_reading("gen", 200, 600)
   expect register.running_time("gen") == 800
-  expect register.overdue_days(200) == [(184, Cause.hours)]
+  expect overdue_days(register, 200) == [(184, Cause.hours)]
 }
 
 test "a new job counts from the reading that has its day and value, even on the old meter" {
@@ -51,7 +47,7 @@ test "a new job counts from the reading that has its day and value, even on the 
   register.record_reading("gen", 100, 30)
   expect register.running_time("gen") == 230
   register.record_reading("gen", 200, 600)
-  expect register.overdue_days(200) == [(183, Cause.hours)]
+  expect overdue_days(register, 200) == [(183, Cause.hours)]
 }
 
 test "a job counts from the earliest of the readings that have its day and value" {
@@ -63,7 +59,7 @@ test "a job counts from the earliest of the readings that have its day and value
 
   register.record_reading("gen", 200, 700)
   expect register.running_time("gen") == 750
-  expect register.overdue_days(200) == [(190, Cause.hours)]
+  expect overdue_days(register, 200) == [(190, Cause.hours)]
 }
 
 test "a meter's first reading can be sent again, but its figure on removal isn't a reading" {

@@ -1,7 +1,7 @@
 // Checks that a plan shows each hours limit that has no day, and when its meter was last read.
 
 import ../duelist { NewClosure, NewService, Register }
-import ./helpers { every_days, oil, with_generator }
+import ./helpers { every_days, oil, overdue_names, with_generator }
 
 // Shows each of a plan's entries as its due day, its mark and the day of its latest reading.
 fn Register.watch_list(self, today: Int) -> List<Text> {
@@ -56,4 +56,14 @@ test "a job has its mark and its day of reading when it's overdue, covered or bl
   for job in [blocked, late.overdue[0], late.visits[0].overdue[0], covered] {
     expect job.is_hours_unknown and job.last_read == 5
   }
+}
+
+test "on a machine that has stopped, only a service with hours left is marked" {
+  var register = with_generator(NewService { ..oil(), days: 365, early_days: 0 })
+  register.add_service("gen", NewService { ..every_days(400), name: "belt", tenths: 5000 })
+  register.record_reading("gen", 20, 3000)
+  register.record_reading("gen", 50, 3000)
+  expect overdue_names(register, 300) == ["gen oil"]
+  expect register.watch_list(300)
+    == ["oil 17 by hours, read on 50", "belt 400 by days, hours unknown, read on 50"]
 }
