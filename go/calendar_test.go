@@ -2,16 +2,11 @@ package duelist
 
 import (
 	"errors"
+	"fmt"
 	"reflect"
 	"slices"
-	"sync"
 	"testing"
 	"time"
-)
-
-var (
-	weekend = []time.Weekday{time.Saturday, time.Sunday}
-	allWeek = []time.Weekday{0, 1, 2, 3, 4, 5, 6}
 )
 
 // shutDays returns those of days 0 to 13 on which a branch is shut. Day 0 is a Thursday.
@@ -111,25 +106,19 @@ func TestGoroutinesSetCalendarsWhileOthersPlan(t *testing.T) {
 		r.AddEquipment("door", "York", 0),
 		r.AddService("door", Service{Name: "check", Days: 16, EarlyDays: 6, GraceDays: 8}))
 
-	var group sync.WaitGroup
-	for worker := range 8 {
-		group.Add(1)
-		go func() {
-			defer group.Done()
-			for range 100 {
-				err := errors.Join(r.SetCalendar("York", calendars[worker%2]), r.SetHolidays([]Closure{{13, 13}}))
-				open, openErr := r.IsOpen("York", 14)
-				plan, planErr := r.Plan(1, 30)
-				if err := errors.Join(err, openErr, planErr); err != nil || open {
-					t.Errorf("got %v and %v", open, err)
-					return
-				}
-				visit := plan.Visits[0]
-				if got := [3]Day{visit.Earliest, visit.Day, visit.Latest}; got != [3]Day{11, 15, 22} && got != [3]Day{10, 12, 24} {
-					t.Errorf("got %d", got)
-				}
+	inParallel(t, func(worker int) error {
+		for range 100 {
+			err := errors.Join(r.SetCalendar("York", calendars[worker%2]), r.SetHolidays([]Closure{{13, 13}}))
+			open, openErr := r.IsOpen("York", 14)
+			plan, planErr := r.Plan(1, 30)
+			if err := errors.Join(err, openErr, planErr); err != nil || open {
+				return fmt.Errorf("got %v and %v", open, err)
 			}
-		}()
-	}
-	group.Wait()
+			visit := plan.Visits[0]
+			if got := [3]Day{visit.Earliest, visit.Day, visit.Latest}; got != [3]Day{11, 15, 22} && got != [3]Day{10, 12, 24} {
+				return fmt.Errorf("got %d", got)
+			}
+		}
+		return nil
+	})
 }

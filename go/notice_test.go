@@ -2,7 +2,7 @@ package duelist
 
 import (
 	"errors"
-	"sync"
+	"fmt"
 	"testing"
 )
 
@@ -56,20 +56,14 @@ func TestARefusedNoticeHasItsErrorAndChangesNothing(t *testing.T) {
 
 func TestGoroutinesSetNoticeWhileOthersPlan(t *testing.T) {
 	r := withDoor(t)
-	var group sync.WaitGroup
-	for worker := range 8 {
-		group.Add(1)
-		go func() {
-			defer group.Done()
-			for range 100 {
-				setErr := errors.Join(r.SetNotice("Århus", 3+2*(worker%2)), r.SetNotice("York", worker))
-				got, err := visitDays(r)
-				if err := errors.Join(setErr, err); err != nil || got != [3]Day{14, 15, 22} && got != [3]Day{18, 18, 22} {
-					t.Errorf("got %d and %v", got, err)
-					return
-				}
+	inParallel(t, func(worker int) error {
+		for range 100 {
+			setErr := errors.Join(r.SetNotice("Århus", 3+2*(worker%2)), r.SetNotice("York", worker))
+			got, err := visitDays(r)
+			if err := errors.Join(setErr, err); err != nil || got != [3]Day{14, 15, 22} && got != [3]Day{18, 18, 22} {
+				return fmt.Errorf("got %d and %v", got, err)
 			}
-		}()
-	}
-	group.Wait()
+		}
+		return nil
+	})
 }

@@ -4,7 +4,6 @@ import (
 	"errors"
 	"fmt"
 	"reflect"
-	"sync"
 	"testing"
 )
 
@@ -132,27 +131,19 @@ func TestAnEmptyPlanAndARefusedOne(t *testing.T) {
 }
 
 func TestGoroutinesShareARegister(t *testing.T) {
-	const workers, days = 8, 50
+	const days = 50
 	r := withGenerator(t)
-	var group sync.WaitGroup
-	for worker := range workers {
-		group.Add(1)
-		go func() {
-			defer group.Done()
-			id := fmt.Sprint("door ", worker)
-			err := errors.Join(r.AddEquipment(id, "York", start), r.AddService(id, Service{Name: "check", Days: 7}))
-			for day := range Day(days) {
-				_, planErr := r.Plan(start+day, 30)
-				err = errors.Join(err, planErr,
-					r.Complete(id, "check", start+day+1),
-					r.RecordReading("gen", start+day+1, Tenths(100+day)*Hour+Tenths(worker)))
-			}
-			if err != nil {
-				t.Error(err)
-			}
-		}()
-	}
-	group.Wait()
+	inParallel(t, func(worker int) error {
+		id := fmt.Sprint("door ", worker)
+		err := errors.Join(r.AddEquipment(id, "York", start), r.AddService(id, Service{Name: "check", Days: 7}))
+		for day := range Day(days) {
+			_, planErr := r.Plan(start+day, 30)
+			err = errors.Join(err, planErr,
+				r.Complete(id, "check", start+day+1),
+				r.RecordReading("gen", start+day+1, Tenths(100+day)*Hour+Tenths(worker)))
+		}
+		return err
+	})
 
 	expectRunningTime(t, r, (100+days-1)*Hour+workers-1)
 	plan, err := r.Plan(start+days, 30)

@@ -4,41 +4,10 @@ import (
 	"errors"
 	"math"
 	"strings"
+	"sync/atomic"
 	"testing"
 	"time"
 )
-
-var start = Date(2027, time.January, 1)
-
-func must(t *testing.T, errs ...error) {
-	t.Helper()
-	if err := errors.Join(errs...); err != nil {
-		t.Fatal(err)
-	}
-}
-
-func emptyRegister(t *testing.T) *Register {
-	r, err := New()
-	must(t, err)
-	t.Cleanup(r.Close)
-	return r
-}
-
-func withGenerator(t *testing.T) *Register {
-	r := emptyRegister(t)
-	must(t,
-		r.AddMeteredEquipment("gen", "Leeds", start, 100*Hour),
-		r.AddService("gen", Service{Name: "oil", Days: 180, Running: 250 * Hour, EarlyDays: 14, GraceDays: 3}),
-		r.AddService("gen", Service{Name: "annual", Days: 365, EarlyDays: 30, Includes: []string{"oil"}}))
-	return r
-}
-
-func expectRunningTime(t *testing.T, r *Register, want Tenths) {
-	t.Helper()
-	if got, err := r.RunningTime("gen"); got != want || err != nil {
-		t.Errorf("got %v and %v, want %v", got, err, want)
-	}
-}
 
 func TestHoursSurviveANewMeter(t *testing.T) {
 	r := withGenerator(t)
@@ -58,50 +27,38 @@ func TestARepeatedReplacementAddsNoHours(t *testing.T) {
 }
 
 func TestJustOneOfSeveralGoroutinesRecordsAReplacement(t *testing.T) {
-	const workers = 8
 	r := withGenerator(t)
-	results := make(chan error)
-	for worker := range Day(workers) {
-		go func() {
-			results <- errors.Join(r.SetToday(start+30+worker), r.ReplaceMeter("gen", start+30, 101*Hour, 100*Hour))
-		}()
-	}
-
-	accepted := 0
-	for range workers {
-		if err := <-results; err == nil {
-			accepted++
-		} else if !errors.Is(err, ErrRepeatedReplacement) {
-			t.Error(err)
+	var accepted atomic.Int32
+	inParallel(t, func(worker int) error {
+		dated := r.SetToday(start + 30 + Day(worker))
+		replaced := r.ReplaceMeter("gen", start+30, 101*Hour, 100*Hour)
+		if replaced == nil {
+			accepted.Add(1)
 		}
-	}
-	if accepted != 1 {
-		t.Errorf("%d were accepted", accepted)
+		return errors.Join(dated, unlessRepeated(replaced))
+	})
+	if accepted.Load() != 1 {
+		t.Errorf("%d were accepted", accepted.Load())
 	}
 	expectRunningTime(t, r, 101*Hour)
 }
 
 func TestSeveralGoroutinesRetryAnImport(t *testing.T) {
-	const workers = 8
 	r := withGenerator(t)
-	results := make(chan error)
-	for range workers {
-		go func() {
-			before := r.CompleteWithReading("gen", "oil", start+30, 120*Hour)
-			replaced := r.ReplaceMeter("gen", start+30, 120*Hour, 100*Hour)
-			if errors.Is(replaced, ErrRepeatedReplacement) {
-				replaced = nil
-			}
-			results <- errors.Join(before, replaced, r.RecordReading("gen", start+30, 103*Hour))
-		}()
-	}
-
-	for range workers {
-		if err := <-results; err != nil {
-			t.Error(err)
-		}
-	}
+	inParallel(t, func(int) error {
+		return errors.Join(
+			r.CompleteWithReading("gen", "oil", start+30, 120*Hour),
+			unlessRepeated(r.ReplaceMeter("gen", start+30, 120*Hour, 100*Hour)),
+			r.RecordReading("gen", start+30, 103*Hour))
+	})
 	expectRunningTime(t, r, 123*Hour)
+}
+
+func unlessRepeated(err error) error {
+	if errors.Is(err, ErrRepeatedReplacement) {
+		return nil
+	}
+	return err
 }
 
 func TestANewMeterStartsOnItsDay(t *testing.T) {
