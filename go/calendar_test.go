@@ -89,8 +89,15 @@ func TestEveryPartOfBlockedWorkArrives(t *testing.T) {
 		r.AddEquipment("door", "York", 0),
 		r.AddService("door", Service{Name: "check", Days: 16, GraceDays: 1}))
 
-	check, friday := Job{"York", "door", "check", nil, 0, 16, ByDays, 16, 17, false, nil}, Day(15)
-	for today, want := range map[Day]Blocked{1: {check, &friday, 18}, 16: {check, nil, 18}} {
+	check := Job{
+		Branch: "York", Equipment: "door", Service: "check", CountsFrom: 0,
+		Due: 16, Cause: ByDays, Earliest: 16, Latest: 17,
+	}
+	friday := Day(15)
+	for today, want := range map[Day]Blocked{
+		1:  {Job: check, OpenBefore: &friday, OpenAfter: 18},
+		16: {Job: check, OpenAfter: 18},
+	} {
 		if got, err := r.Plan(today, 30); err != nil || !reflect.DeepEqual(got, Plan{Blocked: []Blocked{want}}) {
 			t.Errorf("got  %+v and %v\nwant %+v", got, err, want)
 		}

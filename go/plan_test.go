@@ -22,16 +22,25 @@ func TestEveryPartOfAPlanArrives(t *testing.T) {
 	r.Close()
 
 	coolerRead, genRead := start+300, start+330
-	filter := Job{"Århus", "cooler", "filter", nil, start, start + 10, ByHours, start + 9, start + 12, false, &coolerRead}
-	oil := Job{"Leeds", "gen", "oil", nil, start + 300, start + 338, ByProjectedHours, start + 324, start + 341, false, &genRead}
-	annual := Job{"Leeds", "gen", "annual", []string{"oil"}, start, start + 365, ByDays, start + 335, start + 365, false, nil}
+	filter := Job{
+		Branch: "Århus", Equipment: "cooler", Service: "filter", CountsFrom: start, LastRead: &coolerRead,
+		Due: start + 10, Cause: ByHours, Earliest: start + 9, Latest: start + 12,
+	}
+	oil := Job{
+		Branch: "Leeds", Equipment: "gen", Service: "oil", CountsFrom: start + 300, LastRead: &genRead,
+		Due: start + 338, Cause: ByProjectedHours, Earliest: start + 324, Latest: start + 341,
+	}
+	annual := Job{
+		Branch: "Leeds", Equipment: "gen", Service: "annual", Includes: []string{"oil"}, CountsFrom: start,
+		Due: start + 365, Cause: ByDays, Earliest: start + 335, Latest: start + 365,
+	}
 	want := Plan{
 		Overdue: []Job{filter},
 		Visits: []Visit{
-			{"Århus", start + 330, start + 330, start + 330, true, []Job{filter}, nil, nil},
-			{"Leeds", start + 338, start + 335, start + 341, false, nil, []Job{annual}, []Job{oil}},
+			{Branch: "Århus", Day: start + 330, Earliest: start + 330, Latest: start + 330, CatchUp: true, Overdue: []Job{filter}},
+			{Branch: "Leeds", Day: start + 338, Earliest: start + 335, Latest: start + 341, Jobs: []Job{annual}, Covered: []Job{oil}},
 		},
-		Undated: []Undated{{"Århus", "cooler", "fan", &coolerRead}},
+		Undated: []Undated{{Branch: "Århus", Equipment: "cooler", Service: "fan", LastRead: &coolerRead}},
 	}
 	if !reflect.DeepEqual(got, want) {
 		t.Errorf("got  %+v\nwant %+v", got, want)
@@ -66,15 +75,28 @@ func TestEveryPartOfAServiceArrives(t *testing.T) {
 	must(t, err)
 
 	done := start + 5
-	want := []Job{
-		{"Leeds", "gen", "belt", nil, start, start + 10, ByDays, start + 10, start + 10, false, nil},
-		{"Leeds", "gen", "oil", nil, done, done + 20, ByDays, done + 20, done + 20, false, nil},
-		{"Leeds", "gen", " Ölfilter\x00", nil, done, done + 30, ByDays, done + 30, done + 30, false, nil},
-		{"Leeds", "gen", "annual", []string{"oil", " Ölfilter\x00"}, done, done + 70_000, ByDays, done + 69_940, done + 70_400, false, nil},
+	withNoLeeway := func(service string, countsFrom, due Day) Job {
+		return Job{
+			Branch: "Leeds", Equipment: "gen", Service: service, CountsFrom: countsFrom,
+			Due: due, Cause: ByDays, Earliest: due, Latest: due,
+		}
+	}
+	belt := withNoLeeway("belt", start, start+10)
+	oil := withNoLeeway("oil", done, done+20)
+	filter := withNoLeeway(" Ölfilter\x00", done, done+30)
+	annual := Job{
+		Branch: "Leeds", Equipment: "gen", Service: "annual", Includes: []string{"oil", " Ölfilter\x00"}, CountsFrom: done,
+		Due: done + 70_000, Cause: ByDays, Earliest: done + 69_940, Latest: done + 70_400,
 	}
 	today := start + 80_000
-	visit := Visit{"Leeds", today, today, today, true, []Job{want[0], want[3]}, nil, want[1:3]}
-	if !reflect.DeepEqual(got, Plan{Overdue: want, Visits: []Visit{visit}}) {
+	want := Plan{
+		Overdue: []Job{belt, oil, filter, annual},
+		Visits: []Visit{{
+			Branch: "Leeds", Day: today, Earliest: today, Latest: today, CatchUp: true,
+			Overdue: []Job{belt, annual}, Covered: []Job{oil, filter},
+		}},
+	}
+	if !reflect.DeepEqual(got, want) {
 		t.Errorf("got  %+v\nwant %+v", got, want)
 	}
 }
