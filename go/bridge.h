@@ -17,7 +17,7 @@ typedef struct {
 } state;
 
 // Go can't name the members of a union.
-static inline duelist_Problem edit_problem(duelist_NothingOrProblem result) { return result.failed; }
+static inline duelist_Problem outcome_problem(duelist_NothingOrProblem result) { return result.failed; }
 static inline duelist_Problem int_problem(duelist_IntOrProblem result) { return result.failed; }
 static inline int64_t int_value(duelist_IntOrProblem result) { return result.ok; }
 static inline duelist_Problem bool_problem(duelist_BoolOrProblem result) { return result.failed; }

@@ -3,10 +3,7 @@ package duelist
 // #include "bridge.h"
 import "C"
 
-import (
-	"fmt"
-	"unsafe"
-)
+import "fmt"
 
 // Plan lists the next occurrence of every service in the register, each in exactly one of Visits,
 // Blocked and Undated.
@@ -79,88 +76,23 @@ func (c Cause) String() string {
 func (r *Register) Plan(today Day, recentDays int) (Plan, error) {
 	var plan Plan
 	var refused error
-	err := r.call(nil, func(s *C.state) C.duelist_TryStatus {
-		status := C.duelist_try_Register_plan(
+	err := r.withState(nil, func(s *C.state) status {
+		ended := C.duelist_try_Register_plan(
 			&s.heap, &s.value, C.int64_t(today), C.int64_t(recentDays), &s.plan)
-		if status != C.duelist_RETURNED {
-			return status
+		if ended != C.duelist_RETURNED {
+			return ended
 		}
 		if s.plan.kind != C.duelist_PlanOrProblem_ok {
 			refused = errorFor(C.plan_problem(s))
-			return status
+			return ended
 		}
 
 		value := C.plan_value(s)
-		plan = Plan{
-			Overdue: copyList(&value.overdue.data, value.overdue.size, copyJob),
-			Visits:  copyList(&value.visits.data, value.visits.size, copyVisit),
-			Blocked: copyList(&value.blocked.data, value.blocked.size, copyBlocked),
-			Undated: copyList(&value.undated.data, value.undated.size, copyUndated),
-		}
+		plan = copyPlan(value)
 		return C.duelist_try_drop_Plan(&s.heap, value)
 	})
 	if err != nil {
 		return Plan{}, err
 	}
 	return plan, refused
-}
-
-func copyVisit(visit *C.duelist_Visit) Visit {
-	return Visit{
-		Branch:   copyText(&visit.branch),
-		Day:      Day(visit.day),
-		Earliest: Day(visit.earliest),
-		Latest:   Day(visit.latest),
-		CatchUp:  bool(visit.is_catch_up),
-		Overdue:  copyList(&visit.overdue.data, visit.overdue.size, copyJob),
-		Jobs:     copyList(&visit.jobs.data, visit.jobs.size, copyJob),
-		Covered:  copyList(&visit.covered.data, visit.covered.size, copyJob),
-	}
-}
-
-func copyJob(job *C.duelist_Job) Job {
-	return Job{
-		Branch:       copyText(&job.branch),
-		Equipment:    copyText(&job.equipment),
-		Service:      copyText(&job.service),
-		Includes:     copyList(&job.includes.data, job.includes.size, copyText),
-		CountsFrom:   Day(job.counts_from),
-		Due:          Day(job.due.day),
-		Cause:        Cause(job.due.cause),
-		Earliest:     Day(job.due.earliest),
-		Latest:       Day(job.due.latest),
-		HoursUnknown: bool(job.is_hours_unknown),
-		LastRead:     copyDay(job.last_read),
-	}
-}
-
-func copyBlocked(entry *C.duelist_Blocked) Blocked {
-	return Blocked{copyJob(&entry.job), copyDay(entry.open_before), Day(entry.open_after)}
-}
-
-func copyUndated(item *C.duelist_Undated) Undated {
-	return Undated{copyText(&item.branch), copyText(&item.equipment), copyText(&item.service), copyDay(item.last_read)}
-}
-
-func copyDay(optional C.duelist_IntOrNone) *Day {
-	if !optional.is_some {
-		return nil
-	}
-	day := Day(optional.value)
-	return &day
-}
-
-func copyText(text *C.duelist_Text) string { return C.GoStringN(text.data, C.int(text.size)) }
-
-// An empty list's pointer needn't be one that Go's collector would accept, so it's left unread.
-func copyList[From, To any](data **From, size C.size_t, copyItem func(*From) To) []To {
-	if size == 0 {
-		return nil
-	}
-	items := unsafe.Slice(*data, size)
-	copies := make([]To, size)
-	for i := range items {
-		copies[i] = copyItem(&items[i])
-	}
-	return copies
 }

@@ -2,24 +2,13 @@
 // It only carries values to and from the Stet library, which makes every decision.
 package duelist
 
-// #cgo LDFLAGS: ${SRCDIR}/lib/libduelist.a
 // #include "bridge.h"
 import "C"
 
 import (
-	"embed"
-	"fmt"
 	"runtime"
 	"sync"
-	"unicode/utf8"
-	"unsafe"
 )
-
-// Go's cache and go mod vendor both overlook a subfolder, unless it's embedded. This makes one notice
-// each new build of the library, and the other copy it. The linker leaves the unused copy out.
-//
-//go:embed lib
-var _ embed.FS
 
 // Register holds equipment, services and their history in memory. Several goroutines may use one,
 // and their calls take turns.
@@ -41,7 +30,7 @@ type Service struct {
 // New returns an empty register. Call Close to free its memory.
 func New() (*Register, error) {
 	r := &Register{state: (*C.state)(C.calloc(1, C.sizeof_state))}
-	err := r.call(nil, func(s *C.state) C.duelist_TryStatus {
+	err := r.withState(nil, func(s *C.state) status {
 		return C.duelist_try_Register_new(&s.heap, &s.value)
 	})
 	if err != nil {
@@ -61,7 +50,7 @@ func (r *Register) Close() {
 // after it is refused with ErrFutureRecord, so give it before any record, and again as days pass.
 // The last date counts, even if it's earlier. It changes no record that's already in.
 func (r *Register) SetToday(today Day) error {
-	return r.change(nil, func(s *C.state, result *outcome) C.duelist_TryStatus {
+	return r.update(aboutRegister(), func(s *C.state, result *outcome) status {
 		return C.duelist_try_Register_set_today(&s.heap, &s.value, C.int64_t(today), result)
 	})
 }
@@ -78,7 +67,7 @@ func (r *Register) AddMeteredEquipment(id, branch string, since Day, shown Tenth
 }
 
 func (r *Register) addEquipment(id, branch string, since Day, shown C.duelist_IntOrNone) error {
-	return r.edit([]string{id, branch}, func(s *C.state, result *outcome) C.duelist_TryStatus {
+	return r.update(aboutEquipment(id, branch), func(s *C.state, result *outcome) status {
 		return C.duelist_try_Register_add_equipment(
 			&s.heap, &s.value, str(id), str(branch), C.int64_t(since), shown, result)
 	})
@@ -86,7 +75,7 @@ func (r *Register) addEquipment(id, branch string, since Day, shown C.duelist_In
 
 // RemoveEquipment forgets a machine, with its services and its history.
 func (r *Register) RemoveEquipment(id string) error {
-	return r.edit([]string{id}, func(s *C.state, result *outcome) C.duelist_TryStatus {
+	return r.update(aboutEquipment(id), func(s *C.state, result *outcome) status {
 		return C.duelist_try_Register_remove_equipment(&s.heap, &s.value, str(id), result)
 	})
 }
@@ -95,28 +84,9 @@ func (r *Register) RemoveEquipment(id string) error {
 func (r *Register) AddService(id string, service Service) error {
 	var pinner runtime.Pinner
 	defer pinner.Unpin()
-	pinned := func(text string) C.duelist_Text {
-		lent := str(text)
-		pinner.Pin(lent.data)
-		return C.duelist_Text{data: lent.data, size: lent.size}
-	}
-
-	var includes []C.duelist_Text
-	for _, name := range service.Includes {
-		includes = append(includes, pinned(name))
-	}
-	pinner.Pin(unsafe.SliceData(includes))
-	input := C.duelist_NewService{
-		name:       pinned(service.Name),
-		days:       unlessZero(int64(service.Days)),
-		tenths:     unlessZero(int64(service.Running)),
-		early_days: C.int64_t(service.EarlyDays),
-		grace_days: C.int64_t(service.GraceDays),
-		includes:   C.duelist_TextList{data: unsafe.SliceData(includes), size: C.size_t(len(includes))},
-	}
-
+	input := lendService(service, &pinner)
 	names := append([]string{id, service.Name}, service.Includes...)
-	return r.edit(names, func(s *C.state, result *outcome) C.duelist_TryStatus {
+	return r.update(aboutEquipment(names...), func(s *C.state, result *outcome) status {
 		return C.duelist_try_Register_add_service(&s.heap, &s.value, str(id), &input, result)
 	})
 }
@@ -124,7 +94,7 @@ func (r *Register) AddService(id string, service Service) error {
 // RecordReading records what a machine's meter showed on a day. It may be older than other readings.
 // One with the same day and value as a reading that the machine has is that reading, and adds no hours.
 func (r *Register) RecordReading(id string, day Day, shown Tenths) error {
-	return r.edit([]string{id}, func(s *C.state, result *outcome) C.duelist_TryStatus {
+	return r.update(aboutEquipment(id), func(s *C.state, result *outcome) status {
 		return C.duelist_try_Register_record_reading(
 			&s.heap, &s.value, str(id), C.int64_t(day), C.int64_t(shown), result)
 	})
@@ -135,7 +105,7 @@ func (r *Register) RecordReading(id string, day Day, shown Tenths) error {
 // meter. From then on, a new reading of that day is taken as the new meter's if it could be.
 // The same day and readings, given again for a machine, are refused with ErrRepeatedReplacement.
 func (r *Register) ReplaceMeter(id string, day Day, lastShown, firstShown Tenths) error {
-	return r.edit([]string{id}, func(s *C.state, result *outcome) C.duelist_TryStatus {
+	return r.update(aboutEquipment(id), func(s *C.state, result *outcome) status {
 		return C.duelist_try_Register_replace_meter(&s.heap, &s.value,
 			str(id), C.int64_t(day), C.int64_t(lastShown), C.int64_t(firstShown), result)
 	})
@@ -153,7 +123,7 @@ func (r *Register) CompleteWithReading(id, service string, day Day, shown Tenths
 }
 
 func (r *Register) complete(id, service string, day Day, shown C.duelist_IntOrNone) error {
-	return r.edit([]string{id, service}, func(s *C.state, result *outcome) C.duelist_TryStatus {
+	return r.update(aboutEquipment(id, service), func(s *C.state, result *outcome) status {
 		return C.duelist_try_Register_complete(
 			&s.heap, &s.value, str(id), str(service), C.int64_t(day), shown, result)
 	})
@@ -161,82 +131,8 @@ func (r *Register) complete(id, service string, day Day, shown C.duelist_IntOrNo
 
 // RunningTime returns a machine's running time over all of its meters, as of its latest reading.
 func (r *Register) RunningTime(id string) (Tenths, error) {
-	var result C.duelist_IntOrProblem
-	err := r.call([]string{id}, func(s *C.state) C.duelist_TryStatus {
-		return C.duelist_try_Register_running_time(&s.heap, &s.value, str(id), &result)
+	tenths, err := r.askInt(aboutEquipment(id), func(s *C.state, result *C.duelist_IntOrProblem) status {
+		return C.duelist_try_Register_running_time(&s.heap, &s.value, str(id), result)
 	})
-	if err == nil && result.kind != C.duelist_IntOrProblem_ok {
-		err = errorFor(C.int_problem(result))
-	}
-	if err != nil {
-		return 0, fmt.Errorf("equipment %q: %w", id, err)
-	}
-	return Tenths(C.int_value(result)), nil
-}
-
-type outcome = C.duelist_NothingOrProblem
-
-// change makes a call that has no result.
-func (r *Register) change(names []string, run func(*C.state, *outcome) C.duelist_TryStatus) error {
-	var result outcome
-	err := r.call(names, func(s *C.state) C.duelist_TryStatus { return run(s, &result) })
-	if err == nil && result.kind != C.duelist_NothingOrProblem_ok {
-		err = errorFor(C.edit_problem(result))
-	}
-	return err
-}
-
-// edit makes a change to one machine. The first of names is its id.
-func (r *Register) edit(names []string, run func(*C.state, *outcome) C.duelist_TryStatus) error {
-	if err := r.change(names, run); err != nil {
-		return fmt.Errorf("equipment %q: %w", names[0], err)
-	}
-	return nil
-}
-
-// call gives run the register to itself. Every string that run passes has to be in names, since
-// invalid UTF-8 would stop the library and lose the register.
-func (r *Register) call(names []string, run func(*C.state) C.duelist_TryStatus) error {
-	for _, name := range names {
-		if !utf8.ValidString(name) {
-			return ErrNotUTF8
-		}
-	}
-
-	// Even a call that only reads the register allocates from its heap.
-	r.mutex.Lock()
-	defer r.mutex.Unlock()
-	if r.state == nil {
-		return ErrClosed
-	}
-
-	// The reason for a stop belongs to the thread.
-	runtime.LockOSThread()
-	defer runtime.UnlockOSThread()
-	if run(r.state) != C.duelist_RETURNED {
-		err := fmt.Errorf("%w: %s", ErrStopped, C.GoString(C.duelist_stopped()))
-		r.free()
-		return err
-	}
-	return nil
-}
-
-func (r *Register) free() {
-	if r.state != nil {
-		C.duelist_free_heap(&r.state.heap)
-		C.free(unsafe.Pointer(r.state))
-		r.state = nil
-	}
-}
-
-func str(text string) C.duelist_Str {
-	return C.duelist_Str{data: (*C.char)(unsafe.Pointer(unsafe.StringData(text))), size: C.size_t(len(text))}
-}
-
-func some(value int64) C.duelist_IntOrNone {
-	return C.duelist_IntOrNone{is_some: true, value: C.int64_t(value)}
-}
-
-func unlessZero(value int64) C.duelist_IntOrNone {
-	return C.duelist_IntOrNone{is_some: value != 0, value: C.int64_t(value)}
+	return Tenths(tenths), err
 }
