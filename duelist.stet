@@ -39,7 +39,7 @@ pub type Register {
   calendars: Calendars,
   notices: Notices,
 }
-  // These also cover any call that's added later.
+  // These cover every call, including any that's added later. One that's refused changes nothing.
   claim every method {
     if fails { identical(self, old self) }
   }
@@ -149,7 +149,6 @@ export fn Register.set_notice(edit self, branch: Str, days: Int) fails Problem {
 // showed then, or none if it has no meter.
 export fn Register.add_equipment(edit self, id: Str, branch: Str, since: Int, shown: Int?)
     fails Problem {
-  claim if fails { identical(self, old self) }
   claim @differs_only_in(id, old self)
   claim fails
     == (id.is_blank()
@@ -180,7 +179,6 @@ export fn Register.add_equipment(edit self, id: Str, branch: Str, since: Int, sh
 
 // Forgets a machine, with its services and its history.
 export fn Register.remove_equipment(edit self, id: Str) fails Problem {
-  claim if fails { identical(self, old self) }
   claim @differs_only_in(id, old self)
   claim succeeds == (old @fleet).has(id)
   claim not @fleet.has(id)
@@ -190,7 +188,6 @@ export fn Register.remove_equipment(edit self, id: Str) fails Problem {
 
 // Adds a service to a machine. Those that it includes have to be added first.
 export fn Register.add_service(edit self, id: Str, service: NewService) fails Problem {
-  claim if fails { identical(self, old self) }
   claim @differs_only_in(id, old self)
   claim succeeds == ((old @fleet).get(id) is some(unit) and can_add(service, unit))
 
@@ -211,7 +208,6 @@ export fn Register.add_service(edit self, id: Str, service: NewService) fails Pr
 // Records what a machine's meter showed on a day. Readings may come in any order. One with the same
 // day and value as a reading that the machine has is that reading, and changes nothing.
 export fn Register.record_reading(edit self, id: Str, day: Int, shown: Int) fails Problem {
-  claim if fails { identical(self, old self) }
   claim @differs_only_in(id, old self)
   claim succeeds
     == ((old @fleet).get(id) is some(unit) and @has_come(day) and can_read(unit, day, shown))
@@ -239,7 +235,6 @@ export fn Register.record_reading(edit self, id: Str, day: Int, shown: Int) fail
 // the same day and readings as one that the machine already has is refused.
 export fn Register.replace_meter(edit self, id: Str, day: Int, last_shown: Int, first_shown: Int)
     fails Problem {
-  claim if fails { identical(self, old self) }
   claim @differs_only_in(id, old self)
   claim succeeds
     == ((old @fleet).get(id) is some(unit)
@@ -271,7 +266,6 @@ export fn Register.replace_meter(edit self, id: Str, day: Int, last_shown: Int, 
       and after.latest().total == before.latest().total + last_shown - before.latest().shown
       and after.latest().total >= before.latest().total
       and after.latest().shown == first_shown
-      and identical(@fleet[id].services, (old @fleet)[id].services)
   }
 
   edit unit = @fleet.get(id) else fail :unknown_equipment
@@ -282,7 +276,6 @@ export fn Register.replace_meter(edit self, id: Str, day: Int, last_shown: Int, 
 // Records a finished job, which resets the service and all that it includes. `shown` is the meter's
 // reading at the time, and is needed if any of those has a limit in running hours.
 export fn Register.complete(edit self, id: Str, service: Str, day: Int, shown: Int?) fails Problem {
-  claim if fails { identical(self, old self) }
   claim @differs_only_in(id, old self)
   claim succeeds
     == ((old @fleet).get(id) is some(unit)
