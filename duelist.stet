@@ -44,7 +44,11 @@ pub type Register {
     if fails { identical(self, old self) }
   }
   claim every method except [remove_equipment] {
-    every id, before in old @fleet { @fleet.get(id) is some(unit) and unit.has_all_of(before) }
+    every id, before in old @fleet {
+      @fleet.get(id) is some(unit)
+        and unit.has_all_of(before)
+        and unit.keeps_earliest_readings(before)
+    }
   }
   claim every method except [set_today] { @today == old @today }
   claim every method except [set_calendar, set_holidays] { identical(@calendars, old @calendars) }
@@ -213,7 +217,11 @@ export fn Register.record_reading(edit self, id: Str, day: Int, shown: Int) fail
     == ((old @fleet).get(id) is some(unit) and @has_come(day) and can_read(unit, day, shown))
 
   // A reading that's entered again changes nothing, whatever came between.
-  claim if (old self).has_reading(id, day, shown) { identical(@fleet[id], (old @fleet)[id]) }
+  claim if (old @fleet).get(id) is some(unit)
+      and unit.meter is some(meter)
+      and meter.showed(day, shown) {
+    identical(@fleet[id], unit)
+  }
 
   // The meter gains just this reading if it's new, and no service is reset.
   claim if succeeds { @fleet[id].differs_only_in_meter((old @fleet)[id]) }
@@ -221,7 +229,7 @@ export fn Register.record_reading(edit self, id: Str, day: Int, shown: Int) fail
     (old @fleet)[id].meter is some(before)
       and @fleet[id].meter is some(after)
       and any reading in after.readings {
-        reading.day == day and reading.shown == shown and after.has_taken(reading, before)
+        reading.day == day and reading.shown == shown and after.is_after_recording(reading, before)
       }
   }
 
@@ -282,12 +290,14 @@ export fn Register.complete(edit self, id: Str, service: Str, day: Int, shown: I
       and @has_come(day)
       and can_complete(unit, service, day, shown))
   claim if succeeds {
-    @fleet[id].has_gained_job(service, day, shown, (old @fleet)[id])
+    @fleet[id].is_after_completing(service, day, shown, (old @fleet)[id])
   }
 
   // A job that's entered again changes nothing, whatever came between (see jobs_stay_known).
-  claim if succeeds { @has_job(id, service, day, shown) }
-  claim if (old self).has_job(id, service, day, shown) { identical(@fleet[id], (old @fleet)[id]) }
+  claim if succeeds { @remembers_job(id, service, day, shown) }
+  claim if (old self).remembers_job(id, service, day, shown) {
+    identical(@fleet[id], (old @fleet)[id])
+  }
 
   claim if succeeds {
     every name, each in @fleet[id].services {
@@ -392,14 +402,10 @@ spec fn Register.differs_only_in(self, id: Str, before: Register) -> Bool {
   }
 }
 
-spec fn Register.has_reading(self, id: Str, day: Int, shown: Int) -> Bool {
-  @fleet.get(id) is some(unit) and unit.meter is some(meter) and meter.has_read(day, shown)
-}
-
-spec fn Register.has_job(self, id: Str, done: Str, day: Int, shown: Int?) -> Bool {
+spec fn Register.remembers_job(self, id: Str, done: Str, day: Int, shown: Int?) -> Bool {
   @fleet.get(id) is some(unit)
     and Day.of(day) is some(checked)
-    and unit.has_job(done, checked, shown)
+    and unit.remembers_job(done, checked, shown)
 }
 
 // A register that was never given a date takes any day to have come.

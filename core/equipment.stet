@@ -23,10 +23,10 @@ pub type Equipment {
   // No reading is from before the records start.
   claim if @meter is some(meter) { meter.readings[0].day == @start.day }
   // Running hours always count from a reading that the meter has.
-  claim if @meter is some(meter) { was_read(meter, @start) }
+  claim if @meter is some(meter) { @start.matches_a_reading_of(meter) }
   claim every _, service in @services {
     if service.terms.tenths is not none {
-      @meter is some(meter) and every reset in service.resets { was_read(meter, reset) }
+      @meter is some(meter) and every reset in service.resets { reset.matches_a_reading_of(meter) }
     }
   }
   // A service includes only other services of this machine, and with each one all that it includes.
@@ -38,8 +38,8 @@ pub type Equipment {
     }
   }
 
-pub spec fn was_read(meter: Meter, reset: Reset) -> Bool {
-  any reading in meter.readings { reading.day == reset.day and reading.total == reset.total }
+spec fn Reset.matches_a_reading_of(self, meter: Meter) -> Bool {
+  any reading in meter.readings { reading.day == @day and reading.total == @total }
 }
 
 // Whether completing the service `done` should reset the one called `name`.
@@ -47,8 +47,7 @@ pub spec fn Equipment.job_resets(self, done: Str, name: Str) -> Bool {
   name == done or (@services.get(done) is some(service) and service.includes.has(name))
 }
 
-// Whether no service, job, reading or replacement that `before` had has been lost, and each day and
-// value still stands for the same reading.
+// Whether no service, job, reading or replacement that `before` had has been lost.
 pub spec fn Equipment.has_all_of(self, before: Equipment) -> Bool {
   has_jobs = every name, was in before.services {
     @services.get(name) is some(service)
@@ -60,10 +59,15 @@ pub spec fn Equipment.has_all_of(self, before: Equipment) -> Bool {
   has_jobs
     and @meter is some(meter)
     and meter.replacements.has_all(was.replacements)
-    and (every reading in was.readings { meter.readings.has(reading) })
-    and every reading in was.readings {
-      if was.is_earliest(reading) { meter.is_earliest(reading) }
-    }
+    and every reading in was.readings { meter.readings.has(reading) }
+}
+
+// Whether each day and value that `before` had read still stands for the same reading.
+pub spec fn Equipment.keeps_earliest_readings(self, before: Equipment) -> Bool {
+  was = before.meter else return true
+  @meter is some(meter) and every reading in was.readings {
+    if was.is_earliest(reading) { meter.is_earliest(reading) }
+  }
 }
 
 // Whether `before` already had each job, reading and replacement that's dated after `day`.
@@ -95,17 +99,17 @@ pub spec fn Equipment.differs_only_in_meter(self, before: Equipment) -> Bool {
 }
 
 // Whether the job has been entered, and counts from the reading that its day and value stand for.
-pub spec fn Equipment.has_job(self, done: Str, day: Day, shown: Int?) -> Bool {
-  if shown is none { return @has_resets(done, Reset { day, total: none }) }
+pub spec fn Equipment.remembers_job(self, done: Str, day: Day, shown: Int?) -> Bool {
+  if shown is none { return @remembers_reset(done, Reset { day, total: none }) }
   @meter is some(meter) and any reading in meter.readings {
     reading.day == day
       and reading.shown == shown
       and meter.is_earliest(reading)
-      and @has_resets(done, Reset { day, total: reading.total })
+      and @remembers_reset(done, Reset { day, total: reading.total })
   }
 }
 
-spec fn Equipment.has_resets(self, done: Str, reset: Reset) -> Bool {
+spec fn Equipment.remembers_reset(self, done: Str, reset: Reset) -> Bool {
   @services.get(done) is some(major) and major.resets.has(reset) and every name in major.includes {
     @services.get(name) is some(minor) and minor.resets.has(reset)
   }
@@ -113,15 +117,15 @@ spec fn Equipment.has_resets(self, done: Str, reset: Reset) -> Bool {
 
 // A machine that has lost nothing still knows each job that was entered as that same job.
 pub proof fn jobs_stay_known(before: Equipment, after: Equipment) {
-  require after.has_all_of(before)
+  require after.has_all_of(before) and after.keeps_earliest_readings(before)
 
   claim every done: Text, day: Day, shown: Int? {
-    if before.has_job(done, day, shown) { after.has_job(done, day, shown) }
+    if before.remembers_job(done, day, shown) { after.remembers_job(done, day, shown) }
   }
 }
 
 // Whether this is `before` with just this job and its reading added, if it didn't have them.
-pub spec fn Equipment.has_gained_job(
+pub spec fn Equipment.is_after_completing(
   self,
   done: Str,
   day: Day,
@@ -130,19 +134,19 @@ pub spec fn Equipment.has_gained_job(
 ) -> Bool {
   if @branch != before.branch or @start != before.start { return false }
   if shown is none {
-    return identical(@meter, before.meter) and @has_gained_resets(done, day, none, before)
+    return identical(@meter, before.meter) and @is_after_resetting(done, day, none, before)
   }
 
   before.meter is some(was) and @meter is some(meter) and any reading in meter.readings {
     reading.day == day
       and reading.shown == shown
-      and meter.has_taken(reading, was)
-      and @has_gained_resets(done, day, reading.total, before)
+      and meter.is_after_recording(reading, was)
+      and @is_after_resetting(done, day, reading.total, before)
   }
 }
 
 // Whether the services are as they were, but that each that `done` resets has this reset too.
-spec fn Equipment.has_gained_resets(
+spec fn Equipment.is_after_resetting(
   self,
   done: Str,
   day: Day,
@@ -213,9 +217,9 @@ pub fn Equipment.replace_meter(edit self, day: Day, last_shown: Tenths, first_sh
 // Records a finished job. `shown` is the meter's reading at the time.
 pub fn Equipment.complete(edit self, name: Str, day: Day, shown: Tenths?) fails Problem {
   claim if fails { identical(self, old self) }
-  claim if succeeds { @has_gained_job(name, day, shown, old self) }
-  claim if succeeds { @has_job(name, day, shown) }
-  claim if (old self).has_job(name, day, shown) { identical(self, old self) }
+  claim if succeeds { @is_after_completing(name, day, shown, old self) }
+  claim if succeeds { @remembers_job(name, day, shown) }
+  claim if (old self).remembers_job(name, day, shown) { identical(self, old self) }
 
   // The service and all that it includes now count from this day, and no other is touched.
   claim if succeeds {

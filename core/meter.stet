@@ -44,7 +44,9 @@ pub fn Meter.record(edit self, day: Day, shown: Tenths) -> Tenths fails Problem 
   claim every reading in old @readings { @readings.has(reading) }
 
   claim succeeds == (old self).accepts(day, shown)
-  claim if succeeds { @has_taken(Reading { day, shown, total: result }, old self) }
+  claim if succeeds {
+    @is_after_recording(Reading { day, shown, total: result }, old self)
+  }
 
   // The newest reading adds just what its own meter has counted.
   claim if day > latest.day {
@@ -116,7 +118,7 @@ pub spec fn Meter.accepts_replacement(self, entered: Replacement) -> Bool {
   not @replacements.has(entered) and @fits(@readings.size, entered.day, entered.last_shown)
 }
 
-pub spec fn Meter.has_read(self, day: Int, shown: Int) -> Bool {
+pub spec fn Meter.showed(self, day: Int, shown: Int) -> Bool {
   any reading in @readings { reading.day == day and reading.shown == shown }
 }
 
@@ -129,17 +131,17 @@ pub spec fn Meter.is_earliest(self, reading: Reading) -> Bool {
 
 // Whether this is `before` once `reading` has been entered. If `before` had any with that day and
 // value, it's the earliest of those, and nothing has changed.
-pub spec fn Meter.has_taken(self, reading: Reading, before: Meter) -> Bool {
+pub spec fn Meter.is_after_recording(self, reading: Reading, before: Meter) -> Bool {
   @is_earliest(reading)
-    and if before.has_read(reading.day, reading.shown) {
+    and if before.showed(reading.day, reading.shown) {
       identical(self, before)
     } else {
-      @has_gained(reading, before)
+      @is_after_inserting(reading, before)
     }
 }
 
 // Whether this is `before` with just one more reading, in the last place where that fits.
-spec fn Meter.has_gained(self, reading: Reading, before: Meter) -> Bool {
+spec fn Meter.is_after_inserting(self, reading: Reading, before: Meter) -> Bool {
   was = before.readings
   identical(@replacements, before.replacements) and any at in 1..=was.size {
     before.fits(at, reading.day, reading.shown)
@@ -167,7 +169,7 @@ spec fn could_run(tenths: Int, days_apart: Int) -> Bool {
 }
 
 fn Meter.earliest_with(self, day: Day, shown: Tenths) -> Reading? {
-  claim (result is not none) == @has_read(day, shown)
+  claim (result is not none) == @showed(day, shown)
   claim if result is some(found) {
     found.day == day and found.shown == shown and @is_earliest(found) and @accepts(day, shown)
   }
