@@ -38,133 +38,6 @@ pub type Equipment {
     }
   }
 
-spec fn Reset.matches_a_reading_of(self, meter: Meter) -> Bool {
-  any reading in meter.readings { reading.day == @day and reading.total == @total }
-}
-
-// Whether completing the service `done` should reset the one called `name`.
-pub spec fn Equipment.job_resets(self, done: Str, name: Str) -> Bool {
-  name == done or (@services.get(done) is some(service) and service.includes.has(name))
-}
-
-// Whether no service, job, reading or replacement that `before` had has been lost.
-pub spec fn Equipment.has_all_of(self, before: Equipment) -> Bool {
-  has_jobs = every name, was in before.services {
-    @services.get(name) is some(service)
-      and identical(service.includes, was.includes)
-      and every reset in was.resets { service.resets.has(reset) }
-  }
-
-  was = before.meter else return has_jobs
-  has_jobs
-    and @meter is some(meter)
-    and meter.replacements.has_all(was.replacements)
-    and every reading in was.readings { meter.readings.has(reading) }
-}
-
-// Whether each day and value that `before` had read still stands for the same reading.
-pub spec fn Equipment.keeps_earliest_readings(self, before: Equipment) -> Bool {
-  was = before.meter else return true
-  @meter is some(meter) and every reading in was.readings {
-    if was.is_earliest(reading) { meter.is_earliest(reading) }
-  }
-}
-
-// Whether `before` already had each job, reading and replacement that's dated after `day`.
-pub spec fn Equipment.has_nothing_new_after(self, day: Int, before: Equipment) -> Bool {
-  had_jobs = every name, service in @services {
-    every reset in service.resets {
-      reset.day <= day or (before.services.get(name) is some(was) and was.resets.has(reset))
-    }
-  }
-
-  meter = @meter else return had_jobs
-  had_jobs and every reading in meter.readings {
-    reading.day <= day or (before.meter is some(was) and was.readings.has(reading))
-  }
-}
-
-// Whether everything but the service `name` is just as it was.
-pub spec fn Equipment.differs_only_in(self, name: Str, before: Equipment) -> Bool {
-  @branch == before.branch
-    and @start == before.start
-    and identical(@meter, before.meter)
-    and every other: Text {
-      other == name or identical(@services.get(other), before.services.get(other))
-    }
-}
-
-pub spec fn Equipment.differs_only_in_meter(self, before: Equipment) -> Bool {
-  @branch == before.branch and @start == before.start and identical(@services, before.services)
-}
-
-// Whether the job has been entered, and counts from the reading that its day and value stand for.
-pub spec fn Equipment.remembers_job(self, done: Str, day: Day, shown: Int?) -> Bool {
-  if shown is none { return @remembers_reset(done, Reset { day, total: none }) }
-  @meter is some(meter) and any reading in meter.readings {
-    reading.day == day
-      and reading.shown == shown
-      and meter.is_earliest(reading)
-      and @remembers_reset(done, Reset { day, total: reading.total })
-  }
-}
-
-spec fn Equipment.remembers_reset(self, done: Str, reset: Reset) -> Bool {
-  @services.get(done) is some(major) and major.resets.has(reset) and every name in major.includes {
-    @services.get(name) is some(minor) and minor.resets.has(reset)
-  }
-}
-
-// A machine that has lost nothing still knows each job that was entered as that same job.
-pub proof fn jobs_stay_known(before: Equipment, after: Equipment) {
-  require after.has_all_of(before) and after.keeps_earliest_readings(before)
-
-  claim every done: Text, day: Day, shown: Int? {
-    if before.remembers_job(done, day, shown) { after.remembers_job(done, day, shown) }
-  }
-}
-
-// Whether this is `before` with just this job and its reading added, if it didn't have them.
-pub spec fn Equipment.is_after_completing(
-  self,
-  done: Str,
-  day: Day,
-  shown: Int?,
-  before: Equipment,
-) -> Bool {
-  if @branch != before.branch or @start != before.start { return false }
-  if shown is none {
-    return identical(@meter, before.meter) and @is_after_resetting(done, day, none, before)
-  }
-
-  before.meter is some(was) and @meter is some(meter) and any reading in meter.readings {
-    reading.day == day
-      and reading.shown == shown
-      and meter.is_after_recording(reading, was)
-      and @is_after_resetting(done, day, reading.total, before)
-  }
-}
-
-// Whether the services are as they were, but that each that `done` resets has this reset too.
-spec fn Equipment.is_after_resetting(
-  self,
-  done: Str,
-  day: Day,
-  total: Tenths?,
-  before: Equipment,
-) -> Bool {
-  @services.keys() == before.services.keys() and every name, was in before.services {
-    @services.get(name) is some(service)
-      and service.terms == was.terms
-      and identical(service.includes, was.includes)
-      and every reset: Reset {
-        service.resets.has(reset)
-          == (was.resets.has(reset)
-            or (before.job_resets(done, name) and reset == Reset { day, total }))
-      }
-  }
-}
-
 // `shown` is what the meter shows on the day `since`, or none if there's no meter.
 pub fn Equipment.new(branch: Str, since: Day, shown: Tenths?) -> Equipment {
   meter = shown.map(tenths => Meter.new(since, tenths))
@@ -299,3 +172,132 @@ pub fn Equipment.last_reset(self, service: Service, today: Day) -> Reset {
 
 // Two jobs on one day are told apart by their hours.
 fn is_later(a: Reset, b: Reset) -> Bool { (a.day, a.total else 0) > (b.day, b.total else 0) }
+
+// The rest of this file defines the terms that the claims use, here and in duelist.stet.
+
+spec fn Reset.matches_a_reading_of(self, meter: Meter) -> Bool {
+  any reading in meter.readings { reading.day == @day and reading.total == @total }
+}
+
+// Whether completing the service `done` should reset the one called `name`.
+pub spec fn Equipment.job_resets(self, done: Str, name: Str) -> Bool {
+  name == done or (@services.get(done) is some(service) and service.includes.has(name))
+}
+
+// Whether no service, job, reading or replacement that `before` had has been lost.
+pub spec fn Equipment.has_all_of(self, before: Equipment) -> Bool {
+  has_jobs = every name, was in before.services {
+    @services.get(name) is some(service)
+      and identical(service.includes, was.includes)
+      and every reset in was.resets { service.resets.has(reset) }
+  }
+
+  was = before.meter else return has_jobs
+  has_jobs
+    and @meter is some(meter)
+    and meter.replacements.has_all(was.replacements)
+    and every reading in was.readings { meter.readings.has(reading) }
+}
+
+// Whether each day and value that `before` had read still stands for the same reading.
+pub spec fn Equipment.keeps_earliest_readings(self, before: Equipment) -> Bool {
+  was = before.meter else return true
+  @meter is some(meter) and every reading in was.readings {
+    if was.is_earliest(reading) { meter.is_earliest(reading) }
+  }
+}
+
+// Whether `before` already had each job, reading and replacement that's dated after `day`.
+pub spec fn Equipment.has_nothing_new_after(self, day: Int, before: Equipment) -> Bool {
+  had_jobs = every name, service in @services {
+    every reset in service.resets {
+      reset.day <= day or (before.services.get(name) is some(was) and was.resets.has(reset))
+    }
+  }
+
+  meter = @meter else return had_jobs
+  had_jobs and every reading in meter.readings {
+    reading.day <= day or (before.meter is some(was) and was.readings.has(reading))
+  }
+}
+
+// Whether everything but the service `name` is just as it was.
+pub spec fn Equipment.differs_only_in(self, name: Str, before: Equipment) -> Bool {
+  @branch == before.branch
+    and @start == before.start
+    and identical(@meter, before.meter)
+    and every other: Text {
+      other == name or identical(@services.get(other), before.services.get(other))
+    }
+}
+
+pub spec fn Equipment.differs_only_in_meter(self, before: Equipment) -> Bool {
+  @branch == before.branch and @start == before.start and identical(@services, before.services)
+}
+
+// Whether the job has been entered, and counts from the reading that its day and value stand for.
+pub spec fn Equipment.remembers_job(self, done: Str, day: Day, shown: Int?) -> Bool {
+  if shown is none { return @remembers_reset(done, Reset { day, total: none }) }
+  @meter is some(meter) and any reading in meter.readings {
+    reading.day == day
+      and reading.shown == shown
+      and meter.is_earliest(reading)
+      and @remembers_reset(done, Reset { day, total: reading.total })
+  }
+}
+
+spec fn Equipment.remembers_reset(self, done: Str, reset: Reset) -> Bool {
+  @services.get(done) is some(major) and major.resets.has(reset) and every name in major.includes {
+    @services.get(name) is some(minor) and minor.resets.has(reset)
+  }
+}
+
+// A machine that has lost nothing still knows each job that was entered as that same job.
+pub proof fn jobs_stay_known(before: Equipment, after: Equipment) {
+  require after.has_all_of(before) and after.keeps_earliest_readings(before)
+
+  claim every done: Text, day: Day, shown: Int? {
+    if before.remembers_job(done, day, shown) { after.remembers_job(done, day, shown) }
+  }
+}
+
+// Whether this is `before` with just this job and its reading added, if it didn't have them.
+pub spec fn Equipment.is_after_completing(
+  self,
+  done: Str,
+  day: Day,
+  shown: Int?,
+  before: Equipment,
+) -> Bool {
+  if @branch != before.branch or @start != before.start { return false }
+  if shown is none {
+    return identical(@meter, before.meter) and @is_after_resetting(done, day, none, before)
+  }
+
+  before.meter is some(was) and @meter is some(meter) and any reading in meter.readings {
+    reading.day == day
+      and reading.shown == shown
+      and meter.is_after_recording(reading, was)
+      and @is_after_resetting(done, day, reading.total, before)
+  }
+}
+
+// Whether the services are as they were, but that each that `done` resets has this reset too.
+spec fn Equipment.is_after_resetting(
+  self,
+  done: Str,
+  day: Day,
+  total: Tenths?,
+  before: Equipment,
+) -> Bool {
+  @services.keys() == before.services.keys() and every name, was in before.services {
+    @services.get(name) is some(service)
+      and service.terms == was.terms
+      and identical(service.includes, was.includes)
+      and every reset: Reset {
+        service.resets.has(reset)
+          == (was.resets.has(reset)
+            or (before.job_resets(done, name) and reset == Reset { day, total }))
+      }
+  }
+}
