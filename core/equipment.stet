@@ -106,14 +106,8 @@ pub fn Equipment.complete(edit self, name: Str, day: Day, shown: Tenths?) fails 
   }
 
   // Their hours count from the job's own reading, unless a job on the same day had a higher one.
-  claim if succeeds and shown is some(tenths) {
-    @meter is some(meter) and any reading in meter.readings {
-      reading.day == day and reading.shown == tenths and every other, service in @services {
-        if other == name or @services[name].includes.has(other) {
-          (@last_reset(service, day).total else 0) >= reading.total
-        }
-      }
-    }
+  claim if succeeds and shown is some(tenths) { @counts_hours_from(name, day, tenths) } by {
+    jobs_set_the_hours(self, name, day)
   }
 
   var names = copy (@services.get(name) else fail :unknown_service).includes
@@ -249,6 +243,22 @@ pub spec fn Equipment.remembers_job(self, done: Str, day: Day, shown: Int?) -> B
 spec fn Equipment.remembers_reset(self, done: Str, reset: Reset) -> Bool {
   @services.get(done) is some(major) and major.resets.has(reset) and every name in major.includes {
     @services.get(name) is some(minor) and minor.resets.has(reset)
+  }
+}
+
+// Whether `done` and all that it includes count their hours from this reading, or a higher one.
+spec fn Equipment.counts_hours_from(self, done: Str, day: Day, shown: Int) -> Bool {
+  @meter is some(meter) and any reading in meter.readings {
+    reading.day == day and reading.shown == shown and every name, service in @services {
+      if @job_resets(done, name) { (@last_reset(service, day).total else 0) >= reading.total }
+    }
+  }
+}
+
+// The prover doesn't find this among all the other claims of Equipment.complete.
+proof fn jobs_set_the_hours(unit: Equipment, done: Str, day: Day) {
+  claim every shown: Int {
+    if unit.remembers_job(done, day, shown) { unit.counts_hours_from(done, day, shown) }
   }
 }
 

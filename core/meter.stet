@@ -1,7 +1,7 @@
 // Turns the readings of an hour meter, and of those that replace it, into accumulated hours.
 
 import ./problem { Problem }
-import ./units { Day, Tenths, tenths_per_day }
+import ./units { Day, Tenths, nonstop_tenths, tenths_per_day }
 
 // On `day` the meter showed `shown`, and the equipment had run for `total` on all of its meters.
 // A replacement is a reading whose `shown` is where the new meter starts.
@@ -22,7 +22,8 @@ pub type Meter { pub readonly readings: List<Reading>, pub readonly replacements
   // No two readings are further apart in hours than their days allow.
   claim every i in 0..@readings.size {
     every j in i..@readings.size {
-      @readings[j].total - @readings[i].total <= (@readings[j].day - @readings[i].day + 1) * 240
+      @readings[j].total - @readings[i].total
+        <= nonstop_tenths(@readings[j].day - @readings[i].day + 1)
     }
   }
 
@@ -165,7 +166,7 @@ pub spec fn Meter.fits(self, at: Int, day: Int, shown: Int) -> Bool {
 }
 
 spec fn could_run(tenths: Int, days_apart: Int) -> Bool {
-  days_apart >= 0 and 0 <= tenths <= (days_apart + 1) * 240
+  days_apart >= 0 and 0 <= tenths <= nonstop_tenths(days_apart + 1)
 }
 
 fn Meter.earliest_with(self, day: Day, shown: Tenths) -> Reading? {

@@ -17,6 +17,10 @@ pub type Tenths = Int where 0 <= it <= 1_000_000_000
 
 pub const tenths_per_day = 240
 
+// The running time of a machine that never stops. Claims use this and not `tenths_per_day`, so that
+// a slip in that constant can't change the code and its claims together.
+pub spec fn nonstop_tenths(days: Int) -> Int { days * 24 * 10 }
+
 // A length of time in days, up to the length of the calendar.
 pub type Days = Int where 0 <= it <= 3_652_424
 

@@ -1,7 +1,7 @@
 // Works out from a meter's readings when its accumulated hours reach a target.
 
 import ./meter { Meter, Reading }
-import ./units { Day, Period, tenths_per_day }
+import ./units { Day, Period, nonstop_tenths, tenths_per_day }
 
 // `is_projected` says that no reading has shown the target yet.
 pub data Crossing { day: Day, is_projected: Bool }
@@ -42,7 +42,7 @@ pub fn crossing(meter: Meter, target: Int, today: Day, recent_days: Period) -> C
           (result is some(found) and found.day <= day)
             == (first.day < last.day
               and will_reach(target, day, first, next, last, recent_days)
-              and target - last.total <= (day - last.day) * 240)
+              and target - last.total <= nonstop_tenths(day - last.day))
         }
       }
     }
@@ -66,7 +66,7 @@ pub fn crossing(meter: Meter, target: Int, today: Day, recent_days: Period) -> C
   claim if result is some(found) and found.is_projected {
     every reading in meter.readings {
       if reading.day <= today {
-        target - reading.total <= (found.day - reading.day + 1) * 240
+        target - reading.total <= nonstop_tenths(found.day - reading.day + 1)
       }
     }
   }
