@@ -8,6 +8,7 @@ must not panic
 
 import ./core/calendar { Calendar, Calendars, Week }
 import ./core/closures { Closure, Closures }
+import ./core/entries { Job }
 import ./core/equipment { Equipment, Service, Terms }
 import ./core/meter { Reading, Replacement }
 import ./core/notice { Notice, Notices }
@@ -15,7 +16,7 @@ import ./core/open_days { Openings }
 import ./core/plan { Plan, make_plan }
 import ./core/problem { Problem }
 import ./core/units { Day, Days, Period, RunningPeriod, Tenths, Weekday }
-import ./core/visits { Job, keeps_windows }
+import ./core/visits { keeps_windows }
 
 // A service is due every `days`, or every `tenths` of running time, whichever comes first. It may
 // be done up to `early_days` before that, or `grace_days` after. `includes` names the smaller

@@ -1,5 +1,3 @@
-import ./equipment { Terms }
-
 // Its oil is changed every 100 days or 50 hours, and its belt every 50 hours.
 fn generator() -> Equipment {
   var unit = Equipment.new("Leeds", 0, 1000)
@@ -8,8 +6,12 @@ fn generator() -> Equipment {
   unit
 }
 
+fn next_due(unit: Equipment, name: Str, today: Day) -> Due? {
+  Outlook.new(unit, unit.services[name], today, 30).due
+}
+
 fn oil_due(unit: Equipment, today: Day) -> (Int, Cause)? {
-  next_due(unit, "oil", today, 30).map(due => (due.day, due.cause))
+  next_due(unit, "oil", today).map(due => (due.day, due.cause))
 }
 
 test "whichever limit comes first sets the day, and a tie goes to the calendar" {
@@ -27,7 +29,7 @@ test "whichever limit comes first sets the day, and a tie goes to the calendar" 
 }
 
 test "the window lies around the due day" {
-  expect next_due(generator(), "oil", 0, 30)
+  expect next_due(generator(), "oil", 0)
     == Due { day: 100, cause: :days, earliest: 93, latest: 103 }
 }
 
@@ -48,7 +50,7 @@ test "a new meter doesn't put a service off" {
 
 test "an hours limit alone gives no date until the machine has run" {
   var unit = generator()
-  expect next_due(unit, "belt", 10, 30) is none
+  expect next_due(unit, "belt", 10) is none
   _ = unit.record_reading(10, 1001)
-  expect next_due(unit, "belt", 10, 30)?.day == 5000
+  expect next_due(unit, "belt", 10)?.day == 5000
 }

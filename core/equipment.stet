@@ -173,6 +173,10 @@ spec fn Reset.matches_a_reading_of(self, meter: Meter) -> Bool {
   any reading in meter.readings { reading.day == @day and reading.total == @total }
 }
 
+pub spec fn Equipment.has_service(self, service: Service) -> Bool {
+  any _, each in @services { identical(each, service) }
+}
+
 // Whether completing the service `done` should reset the one called `name`.
 pub spec fn Equipment.job_resets(self, done: Str, name: Str) -> Bool {
   name == done or (@services.get(done) is some(service) and service.includes.has(name))

@@ -1,19 +1,15 @@
 // Sorts every service of every machine into visits, blocked work, and those with no date yet, and
 // lists those that are overdue.
 
-import ./due { has_undated_hours, is_hours_unknown, is_last_read, last_read, next_due }
+import ./due { hours_limit_has_no_day, is_last_read }
+import ./entries { Entries, Job, Undated, has_no_date, is_next_job, list_entries, once_if }
 import ./equipment { Equipment }
 import ./notice { Notices, is_put_back, with_notice }
 import ./open_days { OpenDays, Openings }
 import ./units { Day, Period }
 import ./visits {
-  Job, Visit, catches_up, gather, is_blocked, is_last_chance, keeps_calendar, keeps_windows,
-  times_in,
+  Visit, catches_up, gather, is_blocked, is_last_chance, keeps_calendar, keeps_windows, times_in,
 }
-
-// A service that has only an hours limit, on a machine with no recent use to project from.
-// `last_read` is the day of the meter's latest reading, up to the plan's day.
-pub data Undated { branch: Text, equipment: Text, service: Text, last_read: Day? }
 
 // A job with no open day left in its window, and the nearest open day on either side of that. The
 // earlier one is left out unless it's today or later, and after the day that the job counts from.
@@ -36,8 +32,8 @@ pub fn make_plan(
   today: Day,
   recent_days: Period,
 ) -> Plan {
-  spec listed = list_jobs(fleet, today, recent_days)
-  spec grouped = visit_branches(listed.0, list_overdue(listed.0, today), openings, today)
+  spec listed = list_entries(fleet, today, recent_days)
+  spec grouped = visit_branches(listed.jobs, list_overdue(listed.jobs, today), openings, today)
 
   claim every visit in result.visits { keeps_windows(visit, today) }
   claim every visit in result.visits { keeps_calendar(visit, openings.at(visit.branch)) }
@@ -51,9 +47,9 @@ pub fn make_plan(
   claim result.blocked.map(entry => entry.job) == grouped.1
 
   // No job is lost, repeated or made up.
-  claim every job: Job { times_planned(result, job) == listed.0.count_of(job) }
+  claim every job: Job { times_planned(result, job) == listed.jobs.count_of(job) }
 
-  claim result.undated == listed.1
+  claim result.undated == listed.undated
 
   // Each of the fleet's services is listed just once, and nothing else is.
   claim every job: Job {
@@ -78,17 +74,19 @@ pub fn make_plan(
   claim every job: Job {
     if times_planned(result, job) > 0 {
       fleet.get(job.equipment) is some(unit)
-        and job.is_hours_unknown == has_undated_hours(unit, job.service, today, recent_days)
-        and is_last_read(job.last_read, unit, job.service, today)
+        and unit.services.get(job.service) is some(service)
+        and job.is_hours_unknown == hours_limit_has_no_day(unit, service, today, recent_days)
+        and is_last_read(job.last_read, unit, service, today)
     }
   }
 
   claim every item in result.undated {
     fleet.get(item.equipment) is some(unit)
-      and is_last_read(item.last_read, unit, item.service, today)
+      and unit.services.get(item.service) is some(service)
+      and is_last_read(item.last_read, unit, service, today)
   }
 
-  (jobs, undated) = list_jobs(fleet, today, recent_days)
+  Entries { jobs, undated } = list_entries(fleet, today, recent_days)
   overdue = list_overdue(jobs, today)
   (visits, blocked) = visit_branches(jobs, overdue, openings, today)
 
@@ -168,40 +166,6 @@ fn Blocked.new(job: Job, open: OpenDays, today: Day) -> Blocked {
     open_before: if before >= today and before > job.counts_from { before } else { none },
     open_after: open.first_from(job.due.latest),
   }
-}
-
-spec fn once_if(condition: Bool) -> Int {
-  if condition { 1 } else { 0 }
-}
-
-// This fixes every field, so a service has at most one such job.
-spec fn is_next_job(
-  job: Job,
-  fleet: Map<Text, Equipment>,
-  today: Day,
-  recent_days: Period,
-) -> Bool {
-  fleet.get(job.equipment) is some(unit)
-    and unit.services.get(job.service) is some(service)
-    and job.branch == unit.branch
-    and job.includes == service.includes.keys()
-    and job.counts_from == unit.last_reset(service, today).day
-    and job.due == next_due(unit, job.service, today, recent_days)
-    and job.is_hours_unknown == is_hours_unknown(unit, job.service, today, recent_days)
-    and job.last_read == last_read(unit, job.service, today)
-}
-
-spec fn has_no_date(
-  item: Undated,
-  fleet: Map<Text, Equipment>,
-  today: Day,
-  recent_days: Period,
-) -> Bool {
-  fleet.get(item.equipment) is some(unit)
-    and unit.services.has(item.service)
-    and item.branch == unit.branch
-    and next_due(unit, item.service, today, recent_days) is none
-    and item.last_read == last_read(unit, item.service, today)
 }
 
 fn list_overdue(jobs: [Job], today: Day) -> List<Job> {
@@ -351,113 +315,4 @@ fn schedule(
 
   scheduled.sort_by(visit => (visit.day, visit.branch[..]))
   scheduled
-}
-
-fn list_jobs(
-  fleet: Map<Text, Equipment>,
-  today: Day,
-  recent_days: Period,
-) -> (List<Job>, List<Undated>) {
-  // Every service is listed, at its own branch and with its own window.
-  claim every id, unit in fleet {
-    every name, _ in unit.services {
-      if next_due(unit, name, today, recent_days) is some(due) {
-        any job in result.0 {
-          job.branch == unit.branch
-            and job.equipment == id
-            and job.service == name
-            and job.due == due
-        }
-      } else {
-        result.1.has(Undated {
-          branch: unit.branch,
-          equipment: id,
-          service: name,
-          last_read: last_read(unit, name, today),
-        })
-      }
-    }
-  }
-
-  // No job is repeated. Each is a real service's, so it can't cover one that it wouldn't reset.
-  claim every job: Job {
-    result.0.count_of(job) == once_if(is_next_job(job, fleet, today, recent_days))
-  }
-
-  claim every item: Undated {
-    result.1.count_of(item) == once_if(has_no_date(item, fleet, today, recent_days))
-  }
-
-  var jobs = List<Job>(), undated = List<Undated>()
-  for id, unit in fleet {
-    invariant every job: Job {
-      jobs.count_of(job)
-        == once_if(not _rest.has(job.equipment) and is_next_job(job, fleet, today, recent_days))
-    }
-
-    invariant every item: Undated {
-      undated.count_of(item)
-        == once_if(not _rest.has(item.equipment) and has_no_date(item, fleet, today, recent_days))
-    }
-
-    spec earlier_jobs = jobs
-    spec earlier_undated = undated
-    for name, _ in unit.services {
-      invariant every job: Job {
-        jobs.count_of(job)
-          == earlier_jobs.count_of(job) + once_if(
-            job.equipment == id
-              and not _rest.has(job.service)
-              and is_next_job(job, fleet, today, recent_days)
-          )
-      }
-
-      invariant every item: Undated {
-        undated.count_of(item)
-          == earlier_undated.count_of(item) + once_if(
-            item.equipment == id
-              and not _rest.has(item.service)
-              and has_no_date(item, fleet, today, recent_days)
-          )
-      }
-
-      if next_job(id, unit, name, today, recent_days) is some(job) {
-        jobs.push(job)
-      } else {
-        undated.push(Undated {
-          branch: unit.branch,
-          equipment: id,
-          service: name,
-          last_read: last_read(unit, name, today),
-        })
-      }
-    }
-  }
-
-  // This names the job that the first claim says there is.
-  prove every id, unit in fleet {
-    every name, _ in unit.services {
-      if next_job(id, unit, name, today, recent_days) is some(job) {
-        jobs.count_of(job) == 1 and jobs.has(job)
-      }
-    }
-  }
-
-  (jobs, undated)
-}
-
-fn next_job(id: Str, unit: Equipment, name: Str, today: Day, recent_days: Period) -> Job? {
-  require unit.services.has(name)
-
-  service = unit.services[name]
-  Job {
-    branch: unit.branch,
-    equipment: id,
-    service: name,
-    includes: service.includes.keys(),
-    counts_from: unit.last_reset(service, today).day,
-    due: try next_due(unit, name, today, recent_days),
-    is_hours_unknown: is_hours_unknown(unit, name, today, recent_days),
-    last_read: last_read(unit, name, today),
-  }
 }

@@ -1,23 +1,8 @@
 // Gathers one branch's jobs into as few visits as the open days of their windows allow.
 
-import ./due { Due }
+import ./entries { Job }
 import ./open_days { OpenDays }
 import ./units { Day, WindowDay }
-
-// The next time that a service is needed. `includes` names the smaller services that it resets.
-// `counts_from` is the day of its last reset, or the start of the equipment's records.
-// `is_hours_unknown` marks a service whose hours limit has no day, measured or projected. With any
-// hours limit, `last_read` is the day of the meter's latest reading, up to the plan's day.
-pub data Job {
-  branch: Text,
-  equipment: Text,
-  service: Text,
-  includes: List<Text>,
-  counts_from: Day,
-  due: Due,
-  is_hours_unknown: Bool,
-  last_read: Day?,
-}
 
 // A trip to a branch, proposed for `day`. Any open day from `earliest` to `latest` would also do.
 // Its work is `overdue` and `jobs`. `covered` has the services that need no work of their own,

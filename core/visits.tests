@@ -1,5 +1,6 @@
 import ./calendar { Calendars }
 import ./closures { Closure, Closures }
+import ./due { Due }
 import ./open_days { Openings }
 
 fn shut_on(days: [Day]) -> OpenDays {

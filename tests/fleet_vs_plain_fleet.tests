@@ -3,9 +3,10 @@
 
 import random
 import ../core/due { Cause, Due }
-import ../core/plan { Plan, Undated }
+import ../core/entries { Job, Undated }
+import ../core/plan { Plan }
 import ../core/problem { Problem }
-import ../core/visits { Job, Visit }
+import ../core/visits { Visit }
 import ../duelist { NewService, Register }
 import ./plain_fleet { Call, Fleet, Machine, after_call, timeline }
 

@@ -2,7 +2,7 @@
 // Day 0 is a Thursday, so days 2 and 3 are a weekend.
 
 import ../core/due { Cause }
-import ../core/visits { Job }
+import ../core/entries { Job }
 import ../duelist { NewClosure, NewService, Register }
 
 pub const weekend: List<Int> = [6, 0]

@@ -2,7 +2,7 @@
 // NOTES.md. It shares no logic with the real one: it lists the days that each service could use,
 // one by one.
 
-import ../core/visits { Job }
+import ../core/entries { Job }
 import ../duelist { NewClosure }
 
 // `closures` has the bank's holidays too.

@@ -1,8 +1,9 @@
 // Compares plans with the plain planner's, for drawn machines, calendars, holidays and notice.
 
 import random
+import ../core/entries { Job }
 import ../core/plan { Plan }
-import ../core/visits { Job, Visit }
+import ../core/visits { Visit }
 import ../duelist { NewClosure, NewService, Register }
 import ./plain_plan { Shut, Trip, nearest_days, plan_branch }
 
