@@ -7,9 +7,7 @@ import ./equipment { Equipment }
 import ./notice { Notices, is_put_back, with_notice }
 import ./open_days { OpenDays, Openings }
 import ./units { Day, Period }
-import ./visits {
-  Visit, catches_up, gather, is_blocked, is_last_chance, keeps_calendar, keeps_windows, times_in,
-}
+import ./visits { Visit, gather, is_blocked, keeps_rules, times_in }
 
 // A job with no open day left in its window, and the nearest open day on either side of that. The
 // earlier one is left out unless it's today or later, and after the day that the job counts from.
@@ -35,10 +33,7 @@ pub fn make_plan(
   spec listed = list_entries(fleet, today, recent_days)
   spec grouped = visit_branches(listed.jobs, list_overdue(listed.jobs, today), openings, today)
 
-  claim every visit in result.visits { keeps_windows(visit, today) }
-  claim every visit in result.visits { keeps_calendar(visit, openings.at(visit.branch)) }
-  claim every visit in result.visits { catches_up(visit, openings.at(visit.branch), today) }
-  claim every visit in result.visits { is_last_chance(visit, openings.at(visit.branch)) }
+  claim every visit in result.visits { keeps_rules(visit, openings.at(visit.branch), today) }
   claim every job in result.overdue { job.due.latest < today }
   claim every entry in result.blocked { is_explained(entry, openings.at(entry.job.branch), today) }
 
@@ -188,10 +183,7 @@ fn visit_branches(
   }
 
   claim every visit in result.0 { follows_order(visit.overdue, overdue) }
-  claim every visit in result.0 { keeps_windows(visit, today) }
-  claim every visit in result.0 { keeps_calendar(visit, openings.at(visit.branch)) }
-  claim every visit in result.0 { catches_up(visit, openings.at(visit.branch), today) }
-  claim every visit in result.0 { is_last_chance(visit, openings.at(visit.branch)) }
+  claim every visit in result.0 { keeps_rules(visit, openings.at(visit.branch), today) }
   claim every job in result.1 { is_blocked(job, openings.at(job.branch), today) }
   claim every job: Job {
     times_in(result.0, job) + result.1.count_of(job) == jobs.count_of(job)
@@ -288,15 +280,9 @@ fn schedule(
   notices: Notices,
   today: Day,
 ) -> List<Visit> {
-  proved require every visit in visits { keeps_windows(visit, today) }
-  proved require every visit in visits { keeps_calendar(visit, openings.at(visit.branch)) }
-  proved require every visit in visits { catches_up(visit, openings.at(visit.branch), today) }
-  proved require every visit in visits { is_last_chance(visit, openings.at(visit.branch)) }
+  proved require every visit in visits { keeps_rules(visit, openings.at(visit.branch), today) }
 
-  claim every visit in result { keeps_windows(visit, today) }
-  claim every visit in result { keeps_calendar(visit, openings.at(visit.branch)) }
-  claim every visit in result { catches_up(visit, openings.at(visit.branch), today) }
-  claim every visit in result { is_last_chance(visit, openings.at(visit.branch)) }
+  claim every visit in result { keeps_rules(visit, openings.at(visit.branch), today) }
   claim every job: Job { times_in(result, job) == times_in(old visits, job) }
   claim is_scheduled(result, old visits, openings, notices, today)
 

@@ -19,7 +19,15 @@ pub data Visit {
   covered: List<Job>,
 }
 
-// The rules for a visit, which hold on every day that it offers.
+// The four rules that every visit keeps, at each stage of planning.
+pub spec fn keeps_rules(visit: Visit, open: OpenDays, today: Int) -> Bool {
+  keeps_windows(visit, today)
+    and keeps_calendar(visit, open)
+    and catches_up(visit, open, today)
+    and is_last_chance(visit, open)
+}
+
+// The visit's work suits every day that it offers.
 pub spec fn keeps_windows(visit: Visit, today: Int) -> Bool {
   today <= visit.earliest <= visit.day <= visit.latest
     and visit.overdue.size + visit.jobs.size > 0
@@ -43,7 +51,7 @@ spec fn is_included(minor: Job, work: [Job]) -> Bool {
 }
 
 // A visit that has an overdue service says so, and offers just the first open day from today on.
-pub spec fn catches_up(visit: Visit, open: OpenDays, today: Int) -> Bool {
+spec fn catches_up(visit: Visit, open: OpenDays, today: Int) -> Bool {
   visit.is_catch_up
       == (visit.overdue.size > 0 or any minor in visit.covered { minor.due.latest < today })
     and if visit.is_catch_up {
@@ -58,7 +66,7 @@ pub spec fn keeps_calendar(visit: Visit, open: OpenDays) -> Bool {
 
 // Whether the visit has a service whose window has no open day after the visit's last. That's so
 // of any that's overdue.
-pub spec fn is_last_chance(visit: Visit, open: OpenDays) -> Bool {
+spec fn is_last_chance(visit: Visit, open: OpenDays) -> Bool {
   visit.overdue.size > 0
     or (any job in visit.jobs { closes_by(job, visit.latest, open) })
     or any minor in visit.covered { closes_by(minor, visit.latest, open) }
@@ -87,14 +95,7 @@ pub spec fn times_in(visits: [Visit], job: Job) -> Int {
 pub fn gather(branch: Str, jobs: [Job], open: OpenDays, today: Day) -> (List<Visit>, List<Job>) {
   proved require every job in jobs { job.branch == branch }
 
-  claim every visit in result.0 {
-    visit.branch == branch and keeps_windows(visit, today) and keeps_calendar(visit, open)
-  }
-
-  claim every visit in result.0 {
-    catches_up(visit, open, today) and is_last_chance(visit, open)
-  }
-
+  claim every visit in result.0 { visit.branch == branch and keeps_rules(visit, open, today) }
   claim every job in result.1 { job.branch == branch and is_blocked(job, open, today) }
   claim every job: Job {
     times_in(result.0, job) + result.1.count_of(job) == jobs.count_of(job)
@@ -133,8 +134,7 @@ fn take_visit(
   proved require waiting.size > 0 and included.by_equipment.is_empty()
   proved require every job in waiting { job.branch == branch and not is_blocked(job, open, today) }
 
-  claim result.branch == branch and keeps_windows(result, today) and keeps_calendar(result, open)
-  claim catches_up(result, open, today) and is_last_chance(result, open)
+  claim result.branch == branch and keeps_rules(result, open, today)
   claim included.is_that_of(result.overdue, result.jobs)
   claim waiting.size < old waiting.size
   claim every job in waiting { job.branch == branch and not is_blocked(job, open, today) }
@@ -200,8 +200,7 @@ fn cover_blocked(
   open: OpenDays,
   today: Day,
 ) {
-  proved require keeps_windows(visit, today) and keeps_calendar(visit, open)
-  proved require catches_up(visit, open, today) and is_last_chance(visit, open)
+  proved require keeps_rules(visit, open, today)
   proved require included.is_that_of(visit.overdue, visit.jobs)
   proved require every job in blocked {
     job.branch == visit.branch and is_blocked(job, open, today)
@@ -209,8 +208,7 @@ fn cover_blocked(
 
   claim visit.branch == (old visit).branch
   claim visit.overdue == (old visit).overdue and visit.jobs == (old visit).jobs
-  claim keeps_windows(visit, today) and keeps_calendar(visit, open)
-  claim catches_up(visit, open, today) and is_last_chance(visit, open)
+  claim keeps_rules(visit, open, today)
   claim every job in blocked { job.branch == visit.branch and is_blocked(job, open, today) }
   claim every job: Job {
     visit.covered.count_of(job) + blocked.count_of(job)
