@@ -1,7 +1,8 @@
-// Gathers one branch's jobs into as few visits as the open days of their windows allow.
+// Gathers each branch's jobs into as few visits as the open days of their windows allow.
 
+import ./blocked { is_blocked }
 import ./entries { Job }
-import ./open_days { OpenDays }
+import ./open_days { OpenDays, Openings }
 import ./units { Day, WindowDay }
 
 // A trip to a branch, proposed for `day`. Any open day from `earliest` to `latest` would also do.
@@ -18,6 +19,9 @@ pub data Visit {
   jobs: List<Job>,
   covered: List<Job>,
 }
+
+// Each job is either in one of the visits, or blocked.
+pub data Grouping { visits: List<Visit>, blocked: List<Job> }
 
 // The four rules that every visit keeps, at each stage of planning.
 pub spec fn keeps_rules(visit: Visit, open: OpenDays, today: Int) -> Bool {
@@ -76,29 +80,45 @@ spec fn closes_by(job: Job, last: Int, open: OpenDays) -> Bool {
   every day in last + 1..=job.due.latest { not open.has(day) }
 }
 
-// Whether a job isn't overdue, but has no open day left in its window.
-pub fn is_blocked(job: Job, open: OpenDays, today: Day) -> Bool {
-  claim result
-    == (job.due.latest >= today
-      and every day in max(today, job.due.earliest)..=job.due.latest { not open.has(day) })
-
-  job.due.latest >= today and open.first_from(max(today, job.due.earliest)) > job.due.latest
-}
-
 pub spec fn times_in(visits: [Visit], job: Job) -> Int {
   visits.sum(
     visit => visit.overdue.count_of(job) + visit.jobs.count_of(job) + visit.covered.count_of(job)
   )
 }
 
-// Returns the visits in order of their days, and the jobs that are blocked.
-pub fn gather(branch: Str, jobs: [Job], open: OpenDays, today: Day) -> (List<Visit>, List<Job>) {
+// The blocked jobs are in the order that their windows close.
+pub fn group_jobs(jobs: [Job], openings: Openings, today: Day) -> Grouping {
+  claim every visit in result.visits { keeps_rules(visit, openings.at(visit.branch), today) }
+  claim every job in result.blocked { is_blocked(job, openings.at(job.branch), today) }
+  claim every job: Job {
+    times_in(result.visits, job) + result.blocked.count_of(job) == jobs.count_of(job)
+  }
+
+  by_branch = jobs.group_by(job => job.branch)
+  var visits = List<Visit>(), blocked = List<Job>()
+  for branch, local in by_branch {
+    invariant every job: Job {
+      times_in(visits, job) + blocked.count_of(job)
+        == if _rest.has(job.branch) { 0 } else { jobs.count_of(job) }
+    }
+
+    gathered = gather(branch, local, openings.at(branch), today)
+    visits.append(gathered.visits)
+    blocked.append(gathered.blocked)
+  }
+
+  blocked.sort_by(job => job.due.latest)
+  Grouping { visits, blocked }
+}
+
+// Groups one branch's jobs. Its visits are in order of their days.
+fn gather(branch: Str, jobs: [Job], open: OpenDays, today: Day) -> Grouping {
   proved require every job in jobs { job.branch == branch }
 
-  claim every visit in result.0 { visit.branch == branch and keeps_rules(visit, open, today) }
-  claim every job in result.1 { job.branch == branch and is_blocked(job, open, today) }
+  claim every visit in result.visits { visit.branch == branch and keeps_rules(visit, open, today) }
+  claim every job in result.blocked { job.branch == branch and is_blocked(job, open, today) }
   claim every job: Job {
-    times_in(result.0, job) + result.1.count_of(job) == jobs.count_of(job)
+    times_in(result.visits, job) + result.blocked.count_of(job) == jobs.count_of(job)
   }
 
   var blocked = jobs.filter(job => is_blocked(job, open, today))
@@ -118,7 +138,7 @@ pub fn gather(branch: Str, jobs: [Job], open: OpenDays, today: Day) -> (List<Vis
     visits.push(visit)
   }
 
-  (visits, blocked)
+  Grouping { visits, blocked }
 }
 
 // Some visit has to come by the last open day of the first window to close. Making it that late
@@ -155,6 +175,18 @@ fn take_visit(
     invariant included.is_that_of(overdue, jobs)
     invariant today <= opens <= latest and first_due <= closes
     invariant overdue.size + jobs.size + covered.size + waiting.size == at
+
+    // The work so far suits every day from `opens` to `latest`.
+    invariant every each in overdue { each.branch == branch and closes <= each.due.latest < today }
+    invariant every each in jobs {
+      each.branch == branch and each.due.earliest <= opens and latest <= each.due.latest
+    }
+
+    invariant every each in covered {
+      each.branch == branch
+        and included.has(each)
+        and (closes <= each.due.latest < today or latest <= each.due.latest)
+    }
 
     // The service whose window closes first is in this visit.
     invariant overdue.size > 0

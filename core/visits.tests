@@ -1,7 +1,6 @@
 import ./calendar { Calendars }
 import ./closures { Closure, Closures }
 import ./due { Due }
-import ./open_days { Openings }
 
 fn shut_on(days: [Day]) -> OpenDays {
   var calendars = Calendars.new()
@@ -25,7 +24,7 @@ fn job(service: Str, earliest: Int, day: Int, latest: Int, includes: List<Text> 
 
 // Shows each visit as its day, its range of days, its jobs and then those that they cover.
 fn outline(jobs: [Job], today: Day = 0) -> List<Text> {
-  gather("Leeds", jobs, shut_on([]), today).0.map(visit => {
+  gather("Leeds", jobs, shut_on([]), today).visits.map(visit => {
     names = visit.jobs.map(each => each.service) + visit.covered.map(each => "({each.service})")
     "{visit.day} in {visit.earliest}-{visit.latest}: {names.join(" ")}"
   })
@@ -106,5 +105,5 @@ test "no choice of open days needs fewer visits" (drafts: List<Draft>, shut: Lis
     if is_enough { fewest = min(fewest, days.size) }
   }
 
-  expect gather("Leeds", jobs, shut_on(shut_days), 0).0.size == fewest
+  expect gather("Leeds", jobs, shut_on(shut_days), 0).visits.size == fewest
 }
