@@ -121,6 +121,9 @@ pub fn Equipment.complete(edit self, name: Str, day: Day, shown: Tenths?) fails 
 
   total: Tenths? = if shown is some(tenths) { @record_reading(day, tenths) } else { none }
   add_reset(edit @services, names, Reset { day, total })
+
+  // Without this step, the proof that the job is remembered takes a long search.
+  prove @remembers_reset(name, Reset { day, total })
 }
 
 fn add_reset(edit services: Map<Text, Service>, names: Set<Text>, reset: Reset) {
